@@ -18,6 +18,10 @@ pub Name is FromText {
   }
 }
 
+pub fn Name.join(names: [Name], separator: Str) -> Text {
+  names.map(name => name.key).join(separator)
+}
+
 expect Name.read(" Final Test ") == Name { key: "final test" }
 expect Name.read("RE\u{301}SINE") == Name.read("résine")
 

@@ -1,0 +1,62 @@
+// The circle's book: all that it has entered, and the only ways to change that.
+import json { Json }
+import ./name { Name }
+import ./refusal { Refusal }
+import ./station { Station, Tally }
+import ./week { Week }
+
+pub type Book {
+  pub readonly defects: List<Name> = [],
+  pub readonly stations: List<Station> = [],  // In the order that work flows through them.
+}
+
+pub Book is Json { is_saved = true }
+
+pub fn Book.new(stations: [Name], defects: [Name]) -> Book {
+  var book = Book {}
+  for name in stations { book.add_station(name) }
+  for name in defects { book.add_defect(name) }
+  book
+}
+
+fn Book.place_on_line(self, name: Name) -> Size {
+  @stations.find_where(station => station.name == name)
+    else fail Refusal.unknown(:station, name, @stations.map(station => station.name))
+}
+
+pub fn Book.check_defect(self, name: Name) {
+  if not @defects.has(name) { fail Refusal.unknown(:defect, name, @defects) }
+}
+
+pub fn Book.add_station(edit self, name: Name, upstream_of: Name? = none) {
+  if @stations.any(station => station.name == name) { fail Refusal.taken(:station, name) }
+  at = if upstream_of is some(next) { @place_on_line(next) } else { @stations.size }
+  @stations.insert(at, Station { name })
+}
+
+pub fn Book.add_defect(edit self, name: Name) {
+  if @defects.has(name) { fail Refusal.taken(:defect, name) }
+  @defects.push(name)
+}
+
+// Entering the same tally again changes nothing, so a command can safely be repeated.
+pub fn Book.record(edit self, station: Name, week: Week, take tally: Tally, is_correction: Bool) {
+  at = @place_on_line(station)
+  for defect, count in tally.defects {
+    @check_defect(defect)
+    if tally.units == 0 and count > 0 { fail Refusal.defects_without_units }
+  }
+
+  edit tallies = @stations[at].tallies
+  if tallies.get(week) is some(earlier) {
+    if earlier == tally { return }
+    if not is_correction { fail Refusal.already_tallied(station, week) }
+  }
+
+  tallies[week] = tally
+}
+
+pub fn Book.erase(edit self, station: Name, week: Week) {
+  at = @place_on_line(station)
+  if @stations[at].tallies.swap_remove(week) is none { fail Refusal.not_tallied(station, week) }
+}

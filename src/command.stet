@@ -1,0 +1,50 @@
+// The command line. The comments on these types are its help.
+import cli
+import ./name { Name }
+import ./station { Count, read_count }
+import ./week { Week }
+
+// Follows a quality circle's countermeasures through its weekly defect tallies.
+// Its book is circle.json, in the working folder. A WEEK is 2025-W09, or any date in it.
+pub type Command =
+  | init(stations: Names, InitOptions)   // begin a book, naming the stations in line order
+  | station(name: Name, StationOptions)  // add a station to the line
+  | defect(name: Name)                   // add a type of defect
+  // enter a station's week, with each count as DEFECT=N
+  | tally(week: Week, station: Name, units: Count, counts: List<DefectCount>, EntryOptions)
+  | erase(week: Week, station: Name)  // remove a tally that was entered by mistake
+
+pub Command is cli.Cli
+
+pub type Names = List<Name> where it.size > 0
+
+pub data InitOptions {
+  defect: List<Name>,  // a type of defect that the circle counts
+}
+
+pub InitOptions is cli.Cli { defect as "-d --defect NAME" }
+
+pub data StationOptions {
+  before: Name?,  // put it just upstream of this station, and not at the end
+}
+
+pub StationOptions is cli.Cli { before as "--before STATION" }
+
+pub data EntryOptions {
+  correct: Bool,  // replace what was entered before. Frozen baselines stay as they are
+}
+
+pub data DefectCount { defect: Name, count: Count }
+
+pub DefectCount is Shown {
+  fn text(self) -> Text { "{@defect}={@count}" }
+}
+
+pub DefectCount is FromText {
+  misfit = "must be a defect and a whole number from 0 to a trillion, such as burr=12"
+
+  fn read(text: Str) -> DefectCount? {
+    (defect, count) = text.cut('=')
+    DefectCount { defect: try Name.read(defect), count: try read_count(try count) }
+  }
+}

@@ -1,0 +1,34 @@
+// Why a command can be turned down, in the words that the circle sees.
+import ./name { Name }
+import ./week { Week }
+
+pub type Kind = station | defect
+
+pub type Refusal =
+  | no_book
+  | has_book
+  | unknown(kind: Kind, name: Name, known: List<Name>)
+  | taken(kind: Kind, name: Name)
+  | future(Week)
+  | counted_twice(defect: Name)
+  | defects_without_units
+  | already_tallied(station: Name, week: Week)
+  | not_tallied(station: Name, week: Week)
+
+pub fn Refusal.message(self) -> Text {
+  match self {
+    :no_book => "there's no circle.json in this folder. Begin one with init"
+    :has_book => "this folder already has a circle.json"
+    :unknown(kind, name, known) => {
+      hint = if known.is_empty() { "" } else { ". The book has: {Name.join(known, ", ")}" }
+      "there's no {kind.name} called {name}{hint}"
+    }
+    :taken(kind, name) => "there's already a {kind.name} called {name}"
+    :future(week) => "{week} hasn't begun yet"
+    :counted_twice(defect) => "{defect} is counted twice"
+    :defects_without_units => "a week with no units can't have defects"
+    :already_tallied(station, week) =>
+      "{station} already has a different tally for {week}. To replace it, add --correct"
+    :not_tallied(station, week) => "{station} has no tally for {week}"
+  }
+}
