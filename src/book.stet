@@ -24,6 +24,18 @@ fn Book.place_on_line(self, name: Name) -> Size {
     else fail Refusal.unknown(:station, name, @stations.map(station => station.name))
 }
 
+pub fn Book.station(self, name: Name) -> read Station { @stations[@place_on_line(name)] }
+
+// In order, the weeks for which any station has a tally.
+pub fn Book.tallied_weeks(self) -> List<Week> {
+  Set.of(@stations.flat_map(station => station.tallies.keys())).keys().sorted_by(week => week.index)
+}
+
+// Units that are entered under a mistyped year mustn't count as made.
+fn check_begun(week: Week, this_week: Week) {
+  if week.index > this_week.index { fail Refusal.future(week) }
+}
+
 pub fn Book.check_defect(self, name: Name) {
   if not @defects.has(name) { fail Refusal.unknown(:defect, name, @defects) }
 }
@@ -40,7 +52,15 @@ pub fn Book.add_defect(edit self, name: Name) {
 }
 
 // Entering the same tally again changes nothing, so a command can safely be repeated.
-pub fn Book.record(edit self, station: Name, week: Week, take tally: Tally, is_correction: Bool) {
+pub fn Book.record(
+  edit self,
+  station: Name,
+  week: Week,
+  take tally: Tally,
+  this_week: Week,
+  is_correction: Bool,
+) {
+  check_begun(week, this_week)
   at = @place_on_line(station)
   for defect, count in tally.defects {
     @check_defect(defect)

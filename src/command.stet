@@ -12,7 +12,9 @@ pub type Command =
   | defect(name: Name)                   // add a type of defect
   // enter a station's week, with each count as DEFECT=N
   | tally(week: Week, station: Name, units: Count, counts: List<DefectCount>, EntryOptions)
-  | erase(week: Week, station: Name)  // remove a tally that was entered by mistake
+  | erase(week: Week, station: Name)     // remove a tally that was entered by mistake
+  | enter(file: cli.File, EntryOptions)  // enter a CSV sheet of week,station,units,DEFECT...
+  | sheet                                // print every tally as such a sheet
 
 pub Command is cli.Cli
 

@@ -1,5 +1,6 @@
 // fixhold: follows a quality circle's countermeasures through its weekly defect tallies.
 import cli
+import csv
 import io
 import json
 import system
@@ -7,14 +8,10 @@ import ./book { Book }
 import ./command { Command, DefectCount }
 import ./name { Name }
 import ./refusal { Refusal }
+import ./sheet
 import ./station { Count, Tally }
 import ./storage
 import ./week { Week }
-
-// Units that are entered under a mistyped year mustn't count as made.
-fn check_begun(week: Week) {
-  if week.index > Week.latest_begun(Clock.now()).index { fail Refusal.future(week) }
-}
 
 // As on a check sheet, a type of defect that has no marks wasn't seen.
 fn typed_tally(known: [Name], units: Count, counts: [DefectCount]) -> Tally {
@@ -32,7 +29,7 @@ fn typed_tally(known: [Name], units: Count, counts: [DefectCount]) -> Tally {
 }
 
 // Returns what to print.
-fn run(command: Command) -> Text {
+fn run(command: Command, this_week: Week) -> Text {
   match command {
     :init(stations, options) => {
       storage.create(Book(stations, options.defect))
@@ -47,9 +44,9 @@ fn run(command: Command) -> Text {
       "Added the defect {name}.\n"
     }
     :tally(week, station, units, counts, options) => {
-      check_begun(week)
       storage.update((edit book) => {
-        book.record(station, week, typed_tally(book.defects, units, counts), options.correct)
+        tally = typed_tally(book.defects, units, counts)
+        book.record(station, week, tally, this_week, options.correct)
       })
 
       "Entered {week} at {station}.\n"
@@ -58,6 +55,13 @@ fn run(command: Command) -> Text {
       storage.update((edit book) => book.erase(station, week))
       "Erased {week} at {station}.\n"
     }
+    :enter(file, options) => {
+      text = io.read_text(file.path())
+      var rows = 0
+      storage.update((edit book) => rows = sheet.enter(edit book, text, this_week, options.correct))
+      "Entered {rows.with_noun("tally", "tallies")}.\n"
+    }
+    :sheet => sheet.of_book(storage.load())
   }
 }
 
@@ -67,9 +71,11 @@ fn report_error(exit_code: u8, message: Str) -> u8 {
 
 fn main() -> u8 {
   command = cli.read<Command>("fixhold", reject_repeats: true) catch e { return cli.report(e) }
-  output = run(command) catch e {
+  output = run(command, Week.latest_begun(Clock.now())) catch e {
     return match e {
       Refusal(refusal) => report_error(1, refusal.message())
+      sheet.BadLine(bad) => report_error(1, "line {bad.line}: {bad.refusal.message()}")
+      csv.ParseError(cause) => report_error(1, "{cause}")
       io.Error(cause) => report_error(3, "{cause}")
       json.Error(cause) => report_error(3, "circle.json is damaged: {cause}")
     }

@@ -20,6 +20,7 @@ fn with_book(scene: fn()) {
   scenarios.run(main, autostart: false, () => {
     output_of("init press weld paint -d burr -d dent")
     output_of("tally 2020-W01 weld 1000 burr=40")
+    write_file("week2.csv", "week,station,units,burr\n2020-W02,press,9,1\n2020-W02,weld,9,2\n")
     scene()
   })
 }
@@ -70,6 +71,60 @@ test "stations and defects can be added later, once each" with scenarios {
   })
 }
 
+test "a sheet tells a blank from a defect that wasn't counted, and reads back" with scenarios {
+  with_book(() => {
+    write_file(
+      "in.csv",
+      "\u{feff}Week;Station;Units;Dent\r\n2020-01-08;paint;700;\r\n2020-W02;Press; 800;3\r\n",
+    )
+    expect output_of("enter in.csv") == "Entered 2 tallies.\n"
+    printed = """
+      week,station,units,burr,dent
+      2020-W01,weld,1000,40,0
+      2020-W02,press,800,n/a,3
+      2020-W02,paint,700,n/a,0
+
+      """
+    expect output_of("sheet") == printed
+    write_file("in.csv", printed)
+    expect output_of("enter in.csv") == "Entered 3 tallies.\n"
+    expect output_of("sheet") == printed
+  })
+}
+
+test "a sheet that corrects one defect keeps the others" with scenarios {
+  with_book(() => {
+    write_file("in.csv", "week,station,units,dent\n2020-W01,weld,1000,7\n")
+    output_of("enter in.csv --correct")
+    expect output_of("sheet") == "week,station,units,burr,dent\n2020-W01,weld,1000,40,7\n"
+  })
+}
+
+test "a sheet with one bad line enters nothing" with scenarios {
+  good = "week,station,units,burr\n2020-W02,weld,9,1\n"
+  with_book(() => {
+    for (text, message) in [
+      ("{good}2020-W02,weld,9,1", "line 3: weld has two rows for 2020-W02"),
+      ("{good}2020-W03,weld,,1", "line 3: '' isn't a whole number from 0 to a trillion"),
+      ("{good}3,weld,9,1", "line 3: '3' isn't a week, such as 2025-W09 or 2025-02-26"),
+      ("{good}2200-W03,weld,9,1", "line 3: 2200-W03 hasn't begun yet"),
+      ("week,station,units,burr,Burr", "line 1: burr is counted twice"),
+      ("", "line 1: the first three columns must be week, station and units"),
+    ] {
+      write_file("in.csv", text)
+      expect_refusal("enter in.csv", message)
+    }
+  })
+}
+
+test "a damaged sheet is entered or refused, with no panic" (position: u8, byte: u8?) {
+  var input = copy "week,station,units,burr\n2020-W02,\"weld\",9,1\n2020-01-15,weld,0,n/a\n".bytes
+  at = Int(position) % input.size
+  if byte is some(damage) { input[at] = damage } else { input.truncate(at) }
+  var book = Book([Name { key: "weld" }], [Name { key: "burr" }])
+  _ = sheet.enter(edit book, input.utf8_lossy(), Week { index: 3000 }, false) catch _ {}
+}
+
 test "a book is never replaced, even a damaged one" with scenarios {
   with_book(() => {
     expect_refusal("init saw", "this folder already has a circle.json")
@@ -91,6 +146,7 @@ table Change  | command: Str {
   tally       | "tally 2020-W02 weld 900 burr=3"
   rival_tally | "tally 2020-W02 weld 800"
   erase       | "erase 2020-W01 weld"
+  enter       | "enter week2.csv"
 }
 
 test "two commands at once act as if one ran after the other" (first: Change, second: Change)
@@ -99,5 +155,5 @@ test "two commands at once act as if one ran after the other" (first: Change, se
 }
 
 test "whatever fails, the book is the old one or the new one" with scenarios {
-  with_book(() => check_all_or_nothing(Change.tally.command))
+  with_book(() => check_all_or_nothing(each(Change.tally, Change.enter).command))
 }

@@ -14,6 +14,9 @@ pub type Refusal =
   | defects_without_units
   | already_tallied(station: Name, week: Week)
   | not_tallied(station: Name, week: Week)
+  | bad_header
+  | bad_cell(cell: Text, expected: Text)
+  | repeated_row(station: Name, week: Week)
 
 pub fn Refusal.message(self) -> Text {
   match self {
@@ -30,5 +33,8 @@ pub fn Refusal.message(self) -> Text {
     :already_tallied(station, week) =>
       "{station} already has a different tally for {week}. To replace it, add --correct"
     :not_tallied(station, week) => "{station} has no tally for {week}"
+    :bad_header => "the first three columns must be week, station and units"
+    :bad_cell(cell, expected) => "'{cell}' isn't {expected}"
+    :repeated_row(station, week) => "{station} has two rows for {week}"
   }
 }
