@@ -1,14 +1,17 @@
 // The circle's book: all that it has entered, and the only ways to change that.
 import json { Json }
+import ./measure { Baseline, Measure, Plan, keeps_baselines }
 import ./name { Name }
 import ./refusal { Refusal }
-import ./station { Station, Tally }
+import ./station { Count, Station, Tally }
 import ./week { Week }
 
 pub type Book {
   pub readonly defects: List<Name> = [],
   pub readonly stations: List<Station> = [],  // In the order that work flows through them.
+  pub readonly measures: List<Measure> = [],
 }
+  claim every method { keeps_baselines(old @measures, @measures) }
 
 pub Book is Json { is_saved = true }
 
@@ -79,4 +82,45 @@ pub fn Book.record(
 pub fn Book.erase(edit self, station: Name, week: Week) {
   at = @place_on_line(station)
   if @stations[at].tallies.swap_remove(week) is none { fail Refusal.not_tallied(station, week) }
+}
+
+pub fn Book.find_measure(self, name: Name) -> Size {
+  @measures.find_where(measure => measure.plan.name == name)
+    else fail Refusal.unknown(:measure, name, @measures.map(measure => measure.plan.name))
+}
+
+// A measure may ask for no baseline. It can't be judged then, but others still overlap it.
+pub fn Book.start(edit self, plan: Plan, baseline_weeks: Count, this_week: Week) {
+  check_begun(plan.started, this_week)
+  @check_defect(plan.defect)
+  if @measures.any(measure => measure.plan.name == plan.name) {
+    fail Refusal.taken(:measure, plan.name)
+  }
+
+  baseline = Baseline.freeze(plan, @station(plan.station), @stations, baseline_weeks)
+  if baseline.own.is_empty() and baseline_weeks > 0 { fail Refusal.no_baseline(plan) }
+  @measures.push(Measure { plan, baseline, status: :on_trial })
+}
+
+// Stopping a measure again corrects its last week.
+pub fn Book.stop(edit self, name: Name, last_week: Week, this_week: Week) {
+  check_begun(last_week, this_week)
+  edit measure = @measures[@find_measure(name)]
+  if measure.status is :canceled { fail Refusal.was_canceled(name) }
+  if last_week.index < measure.plan.started.index { fail Refusal.stops_too_early(measure.plan) }
+  measure.status = :stopped(last_week)
+}
+
+pub fn Book.undo_stop(edit self, name: Name) {
+  edit measure = @measures[@find_measure(name)]
+  if measure.status is not :stopped(_) { fail Refusal.not_stopped(name) }
+  measure.status = :on_trial
+}
+
+// Once results are in, canceling one measure would be a way to give another sole credit.
+pub fn Book.cancel(edit self, name: Name) {
+  at = @find_measure(name)
+  plan = @measures[at].plan
+  if not plan.results(@station(plan.station)).is_empty() { fail Refusal.has_results(name) }
+  @measures[at].status = :canceled
 }

@@ -1,5 +1,6 @@
 // The command line. The comments on these types are its help.
 import cli
+import ./measure { Positive }
 import ./name { Name }
 import ./station { Count, read_count }
 import ./week { Week }
@@ -15,6 +16,11 @@ pub type Command =
   | erase(week: Week, station: Name)     // remove a tally that was entered by mistake
   | enter(file: cli.File, EntryOptions)  // enter a CSV sheet of week,station,units,DEFECT...
   | sheet                                // print every tally as such a sheet
+  // start a countermeasure, and freeze its baseline
+  | start(week: Week, station: Name, defect: Name, measure: Name, StartOptions)
+  | stop(week: Week, measure: Name)  // say that this was a measure's last week
+  | unstop(measure: Name)            // undo a stop that was entered by mistake
+  | cancel(measure: Name)            // strike out a mistaken measure, before it has results
 
 pub Command is cli.Cli
 
@@ -34,6 +40,12 @@ pub StationOptions is cli.Cli { before as "--before STATION" }
 
 pub data EntryOptions {
   correct: Bool,  // replace what was entered before. Frozen baselines stay as they are
+}
+
+pub data StartOptions {
+  units: Positive,            // units that have to be made before it's judged
+  weeks: Positive = 3,        // weeks that have to be tallied before it's judged
+  baseline_weeks: Count = 4,  // earlier weeks to freeze as its baseline
 }
 
 pub data DefectCount { defect: Name, count: Count }

@@ -6,12 +6,20 @@ import json
 import system
 import ./book { Book }
 import ./command { Command, DefectCount }
+import ./measure { Plan, keeps_baselines }
 import ./name { Name }
 import ./refusal { Refusal }
 import ./sheet
 import ./station { Count, Tally }
 import ./storage
 import ./week { Week }
+
+// Whatever the command, the book that it saves has every baseline of the book that it loaded.
+claim before storage.save(now) {
+  last storage.load returned was and keeps_baselines(was.measures, now.measures)
+}
+
+claim never uses files except [files.read, io.lock, io.save_new, storage.save]
 
 // As on a check sheet, a type of defect that has no marks wasn't seen.
 fn typed_tally(known: [Name], units: Count, counts: [DefectCount]) -> Tally {
@@ -26,6 +34,15 @@ fn typed_tally(known: [Name], units: Count, counts: [DefectCount]) -> Tally {
   }
 
   Tally { units, defects }
+}
+
+fn start_measure(plan: Plan, baseline_weeks: Count, this_week: Week) -> Text {
+  saved = storage.update((edit book) => book.start(plan, baseline_weeks, this_week))
+  frozen = saved.measures[saved.find_measure(plan.name)].baseline.own
+  defects = frozen.sum(reading => reading.defects)
+  units = frozen.sum(reading => reading.units)
+  "Started {plan.name}. Its baseline is frozen at {defects.with_commas()} {plan.defect}"
+    + " in {units.with_commas()} units, over {frozen.size.with_noun("week", "weeks")}.\n"
 }
 
 // Returns what to print.
@@ -62,6 +79,23 @@ fn run(command: Command, this_week: Week) -> Text {
       "Entered {rows.with_noun("tally", "tallies")}.\n"
     }
     :sheet => sheet.of_book(storage.load())
+    :start(started, station, defect, name, options) => {
+      (required_units, required_weeks) = (options.units, options.weeks)
+      plan = Plan { name, station, defect, started, required_units, required_weeks }
+      start_measure(plan, options.baseline_weeks, this_week)
+    }
+    :stop(week, name) => {
+      storage.update((edit book) => book.stop(name, week, this_week))
+      "Stopped {name} after {week}.\n"
+    }
+    :unstop(name) => {
+      storage.update((edit book) => book.undo_stop(name))
+      "Put {name} back on trial, as if it had never stopped.\n"
+    }
+    :cancel(name) => {
+      storage.update((edit book) => book.cancel(name))
+      "Canceled {name}.\n"
+    }
   }
 }
 

@@ -125,6 +125,65 @@ test "a damaged sheet is entered or refused, with no panic" (position: u8, byte:
   _ = sheet.enter(edit book, input.utf8_lossy(), Week { index: 3000 }, false) catch _ {}
 }
 
+fn saved_book() -> Book {
+  json.decode_saved<Book>(read_file("circle.json") else panic("there's no book"))
+}
+
+test "a baseline is the latest working weeks before the start, whatever happens to them"
+    with scenarios {
+  with_book(() => {
+    output_of("tally 2020-W05 weld 1 burr=1")
+    output_of("tally 2020-W03 weld 300 burr=30")
+    output_of("tally 2020-W04 weld 0")
+    output_of("tally 2020-W02 weld 2000 burr=2")
+    output_of("tally 2020-W02 press 70 burr=7")
+    expect output_of("start 2020-W05 weld burr jig --units 10 --baseline-weeks 2")
+      == "Started jig. Its baseline is frozen at 32 burr in 2,300 units, over 2 weeks.\n"
+    frozen = saved_book().measures[0].baseline
+    for command in [
+      "tally 2020-W03 weld 300 burr=99 --correct",
+      "tally 2020-W03 press 300 burr=99",
+      "erase 2020-W02 weld",
+      "erase 2020-W02 press",
+      "station saw --before press",
+      "stop 2020-W06 jig",
+      "unstop jig",
+      "cancel jig",
+    ] {
+      output_of(command)
+      expect saved_book().measures[0].baseline == frozen
+    }
+
+    expect_refusal("start 2020-W05 weld burr jig --units 1", "there's already a measure called jig")
+  })
+}
+
+test "a measure only starts without a baseline if it asks to" with scenarios {
+  with_book(() => {
+    expect_refusal(
+      "start 2020-W01 weld burr jig --units 10",
+      "weld has no count of burr from before 2020-W01. Enter those weeks first, or add"
+        + " --baseline-weeks 0 to record a measure that can never be judged",
+    )
+    expect run_command("start 2020-W02 weld burr jig --units 0").exit_code == 2
+    output_of("start 2020-W01 weld burr jig --units 10 --baseline-weeks 0")
+  })
+}
+
+test "a measure that has results can be stopped, but not struck out" with scenarios {
+  with_book(() => {
+    output_of("start 2020-W02 weld burr jig --units 10")
+    output_of("start 2020-W02 weld dent slip --units 10")
+    output_of("cancel slip")
+    expect_refusal("stop 2020-W02 slip", "slip was canceled")
+    output_of("tally 2020-W03 weld 9")
+    expect_refusal("cancel jig", "jig already has results, so it can only be stopped")
+    expect_refusal("unstop jig", "jig isn't stopped")
+    expect_refusal("stop 2020-W01 jig", "jig only began in 2020-W02")
+    expect output_of("stop 2020-W02 jig") == "Stopped jig after 2020-W02.\n"
+  })
+}
+
 test "a book is never replaced, even a damaged one" with scenarios {
   with_book(() => {
     expect_refusal("init saw", "this folder already has a circle.json")
@@ -147,6 +206,7 @@ table Change  | command: Str {
   rival_tally | "tally 2020-W02 weld 800"
   erase       | "erase 2020-W01 weld"
   enter       | "enter week2.csv"
+  start       | "start 2020-W03 weld burr jig --units 10"
 }
 
 test "two commands at once act as if one ran after the other" (first: Change, second: Change)

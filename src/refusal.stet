@@ -1,8 +1,9 @@
 // Why a command can be turned down, in the words that the circle sees.
+import ./measure { Plan }
 import ./name { Name }
 import ./week { Week }
 
-pub type Kind = station | defect
+pub type Kind = station | defect | measure
 
 pub type Refusal =
   | no_book
@@ -17,6 +18,11 @@ pub type Refusal =
   | bad_header
   | bad_cell(cell: Text, expected: Text)
   | repeated_row(station: Name, week: Week)
+  | no_baseline(Plan)
+  | stops_too_early(Plan)
+  | was_canceled(measure: Name)
+  | not_stopped(measure: Name)
+  | has_results(measure: Name)
 
 pub fn Refusal.message(self) -> Text {
   match self {
@@ -36,5 +42,12 @@ pub fn Refusal.message(self) -> Text {
     :bad_header => "the first three columns must be week, station and units"
     :bad_cell(cell, expected) => "'{cell}' isn't {expected}"
     :repeated_row(station, week) => "{station} has two rows for {week}"
+    :no_baseline(plan) =>
+      "{plan.station} has no count of {plan.defect} from before {plan.started}. Enter those weeks"
+        + " first, or add --baseline-weeks 0 to record a measure that can never be judged"
+    :stops_too_early(plan) => "{plan.name} only began in {plan.started}"
+    :was_canceled(measure) => "{measure} was canceled"
+    :not_stopped(measure) => "{measure} isn't stopped"
+    :has_results(measure) => "{measure} already has results, so it can only be stopped"
   }
 }

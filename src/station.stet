@@ -11,3 +11,23 @@ pub fn read_count(text: Str) -> Count? { Count.of(try text.trim().parse_digits(1
 pub data Tally { units: Count, defects: Map<Name, Count> }
 
 pub data Station { name: Name, tallies: Map<Week, Tally> = Map() }
+
+// One type of defect, at one station, in one week.
+pub data Reading { week: Week, units: Count, defects: Count }
+
+// A week says nothing about a defect if no units were made, or if that type wasn't counted.
+fn Station.reading(self, defect: Name, week: Week) -> Reading? {
+  tally = try @tallies.get(week)
+  if tally.units == 0 { return none }
+  Reading { week, units: tally.units, defects: try tally.defects.get(defect) }
+}
+
+// Oldest first, in whatever order they were entered.
+pub fn Station.readings(self, defect: Name) -> List<Reading> {
+  @tallies.keys().filter_map(week => @reading(defect, week)).sorted_by(each => each.week.index)
+}
+
+// The readings for the same weeks as another station's.
+pub fn Station.readings_beside(self, defect: Name, others: [Reading]) -> List<Reading> {
+  others.filter_map(other => @reading(defect, other.week))
+}

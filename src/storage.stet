@@ -17,12 +17,13 @@ pub fn create(book: Book) {
 }
 
 // Every change to the book goes through here. Other runs wait their turn, and a change that fails
-// partway saves nothing.
-pub fn update<E>(change: fn(edit Book) fails E) {
+// partway saves nothing. Returns what was saved.
+pub fn update<E>(change: fn(edit Book) fails E) -> ignorable Book {
   _lock = io.lock("./")
   var book = load()
   change(edit book)
   save(book)
+  book
 }
 
 fn save(book: Book) { io.save("circle.json", encode(book)) }

@@ -1,0 +1,59 @@
+// A countermeasure, and the baseline that's frozen for it.
+import ./name { Name }
+import ./station { Count, Reading, Station }
+import ./week { Week }
+
+pub type Positive = Count where it >= 1
+
+// What the circle decides as it starts a measure.
+pub data Plan {
+  name: Name,
+  station: Name,
+  defect: Name,
+  started: Week,
+  required_units: Positive,
+  required_weeks: Positive,
+}
+
+// A copy of the tallies and not a reference to them, so that a correction can't reach it.
+pub data Baseline {
+  own: List<Reading>,
+  others: Map<Name, List<Reading>>,  // The other stations, in the same weeks.
+}
+
+// Takes up to `weeks` of the latest readings from before the week in which the measure began.
+pub fn Baseline.freeze(plan: Plan, own: Station, stations: [Station], weeks: Count) -> Baseline {
+  claim every reading in result.own { reading.week.index < plan.started.index }
+
+  earlier = own.readings(plan.defect).filter(reading => reading.week.index < plan.started.index)
+  latest = earlier.last_items(weeks)
+  others = stations.filter_map(station => {
+    if station.name == plan.station { return none }
+    (station.name, station.readings_beside(plan.defect, latest))
+  })
+
+  Baseline { own: latest, others: Map.of_pairs(others) }
+}
+
+pub type Status =
+  | on_trial
+  | standard
+  | stopped(last_week: Week)
+  | canceled  // It was entered by mistake, and never ran.
+
+pub data Measure { plan: Plan, baseline: Baseline, status: Status }
+
+pub fn Measure.is_in_place(self) -> Bool { @status is :on_trial | :standard }
+
+// No measure is lost, and each keeps the baseline and the plan that it started with.
+pub spec fn keeps_baselines(was: [Measure], now: [Measure]) -> Bool {
+  was.size <= now.size and every i in 0..was.size {
+    identical(now[i].baseline, was[i].baseline) and now[i].plan == was[i].plan
+  }
+}
+
+// The readings that count toward a measure. The week in which it began is left out, since some of
+// that week's units were made without it.
+pub fn Plan.results(self, own: Station) -> List<Reading> {
+  own.readings(@defect).filter(reading => reading.week.index > @started.index)
+}
