@@ -25,7 +25,7 @@ pub data Baseline {
 pub fn Baseline.freeze(plan: Plan, own: Station, stations: [Station], weeks: Count) -> Baseline {
   claim every reading in result.own { reading.week.index < plan.started.index }
 
-  earlier = own.readings(plan.defect).filter(reading => reading.week.index < plan.started.index)
+  earlier = own.readings_before(plan.defect, plan.started)
   latest = earlier.last_items(weeks)
   others = stations.filter_map(station => {
     if station.name == plan.station { return none }
@@ -54,6 +54,8 @@ pub spec fn keeps_baselines(was: [Measure], now: [Measure]) -> Bool {
 
 // The readings that count toward a measure. The week in which it began is left out, since some of
 // that week's units were made without it.
-pub fn Plan.results(self, own: Station) -> List<Reading> {
-  own.readings(@defect).filter(reading => reading.week.index > @started.index)
+pub fn Plan.results(self, own: Station) -> List<Reading> { own.readings_after(@defect, @started) }
+
+pub fn Plan.is_enough(self, units: Int, weeks: Int) -> Bool {
+  units >= @required_units and weeks >= @required_weeks
 }

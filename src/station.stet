@@ -23,8 +23,25 @@ fn Station.reading(self, defect: Name, week: Week) -> Reading? {
 }
 
 // Oldest first, in whatever order they were entered.
-pub fn Station.readings(self, defect: Name) -> List<Reading> {
-  @tallies.keys().filter_map(week => @reading(defect, week)).sorted_by(each => each.week.index)
+pub fn Station.readings_before(self, defect: Name, end: Week) -> List<Reading> {
+  @tallies.keys()
+    .filter_map(week => if week.index < end.index { @reading(defect, week) } else { none })
+    .sorted_by(reading => reading.week.index)
+}
+
+pub spec fn Station.units_made_after(self, start: Week) -> Int {
+  @tallies.keys().sum(week => {
+    if week.index > start.index { @tallies.get(week)?.units else 0 } else { 0 }
+  })
+}
+
+// Oldest first, as well.
+pub fn Station.readings_after(self, defect: Name, start: Week) -> List<Reading> {
+  claim result.sum(reading => reading.units) <= @units_made_after(start)
+
+  @tallies.keys()
+    .filter_map(week => if week.index > start.index { @reading(defect, week) } else { none })
+    .sorted_by(reading => reading.week.index)
 }
 
 // The readings for the same weeks as another station's.

@@ -1,0 +1,42 @@
+// The verdict on one measure, before any that overlap it are considered.
+import ./book { Book }
+import ./evidence { Evidence }
+import ./measure { Measure, Plan }
+
+pub type Verdict = not_in_place | no_baseline | relapsed | too_early | worse | no_clear_fall | held
+
+pub data Finding { measure: Measure, evidence: Evidence, verdict: Verdict }
+
+fn decide(measure: Measure, evidence: Evidence) -> Verdict {
+  if not measure.is_in_place() { return :not_in_place }
+  if evidence.overall.before.units == 0 { return :no_baseline }
+  if evidence.relapse is not none { return :relapsed }
+  if not measure.plan.is_enough(evidence.overall.after.units, evidence.weeks) { return :too_early }
+  if evidence.overall.is_clear_rise() { return :worse }
+  if not evidence.overall.is_clear_fall() or not evidence.lately.fell_by_a_quarter() {
+    return :no_clear_fall
+  }
+
+  :held
+}
+
+pub spec fn has_required_units(book: Book, plan: Plan) -> Bool {
+  any station in book.stations {
+    station.name == plan.station and station.units_made_after(plan.started) >= plan.required_units
+  }
+}
+
+pub spec fn is_sound(evidence: Evidence) -> Bool {
+  (was, now) = (evidence.overall.before, evidence.overall.after)
+  now.defects * was.units < was.defects * now.units and evidence.relapse is none
+}
+
+pub fn Finding.of(book: Book, measure: Measure) -> Finding {
+  claim if succeeds { identical(result.measure, measure) }
+  claim if succeeds and result.verdict is :held {
+    has_required_units(book, measure.plan) and is_sound(result.evidence)
+  }
+
+  evidence = Evidence.gather(book, measure)
+  Finding { measure, evidence, verdict: decide(measure, evidence) }
+}

@@ -1,0 +1,61 @@
+// Short ways to build a book. A week is given by its index, and week 0 is 1970-W01.
+import ./book { Book }
+import ./measure { Plan, Positive }
+import ./name { Name }
+import ./station { Count, Tally }
+import ./week { Week }
+
+pub const today = Week { index: 3000 }
+
+pub fn named(key: Str) -> Name { Name { key } }
+
+pub fn new_book() -> Book {
+  Book([named("press"), named("weld"), named("paint")], [named("burr"), named("dent")])
+}
+
+// Enters a station's burrs for one week after another.
+pub fn tally(edit book: Book, station: Str, first: Int, burrs: [Count], units: Count = 1000) {
+  for at, count in burrs {
+    defects: Map<Name, Count> = Map.of_pairs([(named("burr"), count), (named("dent"), 0)])
+    book.record(named(station), Week { index: first + at }, Tally { units, defects }, today, true)
+  }
+}
+
+// Enters `usual` burrs in 1,000 units for weeks 0 to 4, and `later` from week 5 on.
+pub fn history(edit book: Book, station: Str, usual: Count, later: [Count]) {
+  tally(edit book, station, 0, List.filled(5, usual))
+  tally(edit book, station, 5, later)
+}
+
+pub fn start(
+  edit book: Book,
+  name: Str,
+  week: Int = 4,
+  station: Str = "weld",
+  defect: Str = "burr",
+  units: Positive = 3000,
+  baseline_weeks: Count = 4,
+) {
+  plan = Plan {
+    name: named(name),
+    station: named(station),
+    defect: named(defect),
+    started: Week { index: week },
+    required_units: units,
+    required_weeks: 3,
+  }
+
+  book.start(plan, baseline_weeks, today)
+}
+
+pub fn stop(edit book: Book, name: Str, week: Int) {
+  book.stop(named(name), Week { index: week }, today)
+}
+
+// Weld has had 40 burrs a week, starts "jig" in week 4, and then has `later`.
+pub fn jig_book(later: [Count], units: Positive = 3000) -> Book {
+  var book = new_book()
+  history(edit book, "weld", 40, later)
+  start(edit book, "jig", units: units)
+  book
+}

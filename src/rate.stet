@@ -1,0 +1,68 @@
+// Defect rates, and whether two of them differ by more than chance would explain.
+import ./station { Reading }
+
+// Enough for the largest Count in each of the calendar's weeks.
+pub type Total = Int where 0 <= it <= 1_000_000_000_000_000_000
+
+// A score this high comes by chance about once in 100 looks. The usual 1 in 20 would be too lax,
+// since the circle looks again every week.
+const clear_score = 2.33
+
+pub data Rate { defects: Total, units: Total }
+
+pub fn Rate.over(readings: [Reading]) -> Rate {
+  Rate {
+    defects: readings.sum(reading => reading.defects),
+    units: readings.sum(reading => reading.units),
+  }
+}
+
+pub fn Rate.plus(self, reading: Reading) -> Rate {
+  Rate { defects: @defects + reading.defects, units: @units + reading.units }
+}
+
+pub fn Rate.minus(self, part: Rate) -> Rate {
+  Rate { defects: @defects - part.defects, units: @units - part.units }
+}
+
+pub fn Rate.per_unit(self) -> F64 {
+  require @units > 0
+
+  F64(@defects) / F64(@units)
+}
+
+// A rate in one period, and in a later one.
+pub data Change { before: Rate, after: Rate }
+
+// How much higher the later rate is, in defects per unit.
+pub fn Change.rise(self) -> F64 { @after.per_unit() - @before.per_unit() }
+
+// How many standard deviations the later count is above what's expected if the rate was only
+// multiplied by `trend`. This is the usual test of two Poisson counts: given their total, the later
+// one is binomial. It uses Freeman and Tukey's square roots, because the plain normal approximation
+// makes too much of a defect or two in a short week.
+pub fn Change.score(self, trend: F64 = 1.0) -> F64 {
+  (earlier, later) = (F64(@before.units), F64(@after.units) * trend)
+  if earlier == 0.0 or later == 0.0 { return 0.0 }
+
+  (was, now) = (F64(@before.defects), F64(@after.defects))
+  rise = (now * earlier).sqrt() - ((was + 1.0) * later).sqrt()
+  fall = (was * later).sqrt() - ((now + 1.0) * earlier).sqrt()
+  2.0 * (max(rise, 0.0) - max(fall, 0.0)) / (earlier + later).sqrt()
+}
+
+pub fn Change.fell_by_a_quarter(self) -> Bool {
+  4 * i128(@after.defects) * i128(@before.units) <= 3 * i128(@before.defects) * i128(@after.units)
+}
+
+// With enough units any fall is beyond chance, so it has to be large enough to matter too.
+pub fn Change.is_clear_fall(self) -> Bool {
+  @before.defects > 0 and @fell_by_a_quarter() and @score() <= -clear_score
+}
+
+// Whether it's still a clear fall from where `trend` alone would have taken the rate.
+pub fn Change.beats(self, trend: F64) -> Bool {
+  @score(trend) <= -clear_score and @after.per_unit() <= 0.75 * trend * @before.per_unit()
+}
+
+pub fn Change.is_clear_rise(self) -> Bool { @score() >= clear_score }

@@ -1,0 +1,63 @@
+fn change(before: Total, after: Total, units: Total = 1000) -> Change {
+  Change { before: Rate { defects: before, units }, after: Rate { defects: after, units } }
+}
+
+test "scores match those worked out by hand" {
+  expect change(72, 31).score().to_fixed(2) == "-4.00"  // 2 (√(32 / 2) - √(72 / 2))
+  expect change(31, 72).score().to_fixed(2) == "4.00"
+  expect change(79, 45).score(trend: 0.25).to_fixed(2) == "4.00"  // 2 (√(45 × 0.8) - √(80 × 0.2))
+}
+
+test "a fall has to be both large and beyond chance" {
+  expect change(8, 0).is_clear_fall()
+  expect not change(7, 0).is_clear_fall()  // It scores -2.327.
+  expect change(10_000, 7500).is_clear_fall()
+  expect not change(10_000, 7501).is_clear_fall()
+}
+
+test "a fall doesn't beat a trend that's nearly as steep" {
+  expect change(400, 100).beats(0.5)
+  expect not change(400, 100).beats(each(0.3, 0.25, 0.1, 0.0))
+  expect not change(400, 0).beats(0.0)
+}
+
+test "no defects, or no units, show nothing" {
+  nothing = each(change(0, 0), change(0, 0, units: 0))
+  expect not nothing.is_clear_fall() and not nothing.is_clear_rise()
+}
+
+test "the largest totals can be compared" {
+  most = 1_000_000_000_000_000_000
+  expect change(most, most / 2, units: most).is_clear_fall()
+  expect change(most, most, units: most).score() == 0.0
+}
+
+// The exact chance of at most `most` successes in `trials`.
+fn binomial_tail(trials: Int, chance: F64, most: Int) -> F64 {
+  var term = (1.0 - chance).pow(F64(trials)), tail = 0.0
+  for successes in 0..=most {
+    tail += term
+    term *= F64(trials - successes) / F64(successes + 1) * chance / (1.0 - chance)
+  }
+
+  tail
+}
+
+test "by the exact test too, a clear change seldom comes by chance" {
+  for units in [20, 250, 1000, 4000, 50_000] {
+    share = F64(units) / F64(1000 + units)
+    for before in 0..60 {
+      for after in 0..60 {
+        counted = Change {
+          before: Rate { defects: before, units: 1000 },
+          after: Rate { defects: after, units },
+        }
+
+        if counted.is_clear_fall() { expect binomial_tail(before + after, share, after) < 0.02 }
+        if counted.is_clear_rise() {
+          expect binomial_tail(before + after, 1.0 - share, before) < 0.02
+        }
+      }
+    }
+  }
+}
