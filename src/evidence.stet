@@ -3,6 +3,7 @@ import ./book { Book }
 import ./measure { Measure, Plan }
 import ./rate { Change, Rate }
 import ./station { Reading }
+import ./untouched { Trend }
 import ./week { Week }
 
 // The defects fell from their baseline to `change.before`, and are at `change.after` since `since`.
@@ -13,6 +14,7 @@ pub data Evidence {
   overall: Change,  // From the baseline to all the weeks that count.
   lately: Change,   // From the baseline to the latest of them.
   relapse: Relapse?,
+  trend: Trend?,
 }
 
 pub fn Evidence.gather(book: Book, measure: Measure) -> Evidence {
@@ -24,6 +26,7 @@ pub fn Evidence.gather(book: Book, measure: Measure) -> Evidence {
     overall: Change { before, after: Rate.over(results) },
     lately,
     relapse: find_relapse(results, lately),
+    trend: Trend.beside(book, measure, results),
   }
 }
 

@@ -3,7 +3,15 @@ import ./book { Book }
 import ./evidence { Evidence }
 import ./measure { Measure, Plan }
 
-pub type Verdict = not_in_place | no_baseline | relapsed | too_early | worse | no_clear_fall | held
+pub type Verdict =
+  | not_in_place
+  | no_baseline
+  | relapsed
+  | too_early
+  | worse
+  | no_clear_fall
+  | fell_elsewhere_too
+  | held
 
 pub data Finding { measure: Measure, evidence: Evidence, verdict: Verdict }
 
@@ -15,6 +23,12 @@ fn decide(measure: Measure, evidence: Evidence) -> Verdict {
   if evidence.overall.is_clear_rise() { return :worse }
   if not evidence.overall.is_clear_fall() or not evidence.lately.fell_by_a_quarter() {
     return :no_clear_fall
+  }
+
+  if evidence.trend is some(trend)
+      and trend.factor < 1.0
+      and not evidence.overall.beats(trend.factor) {
+    return :fell_elsewhere_too
   }
 
   :held

@@ -1,4 +1,4 @@
-import ./helpers { history, jig_book, new_book, start, stop, tally }
+import ./helpers { history, jig_book, jig_book_beside, new_book, start, stop, tally }
 import ./station { Count }
 
 fn first_finding(book: Book) -> Finding { Finding.of(book, book.measures[0]) }
@@ -72,4 +72,54 @@ test "later weeks are compared with the frozen baseline, and not with corrected 
   var book = jig_book([40, 40, 40])
   tally(edit book, "weld", 0, weeks_of(4, 400))
   expect verdict(book) == :no_clear_fall
+}
+
+// The jig takes weld from 40 burrs a week to 10, while press goes from `usual` to `later`.
+fn beside_press(usual: Count, later: Count) -> Book {
+  jig_book_beside([10, 10, 10], "press", usual, weeks_of(3, later))
+}
+
+test "a fall has to beat that of the untouched stations" {
+  expect verdict(beside_press(40, each(0, 10, 13))) == :fell_elsewhere_too
+  expect verdict(beside_press(40, each(25, 40, 90))) == :held
+}
+
+test "a rise at the untouched stations doesn't make a success of standing still" {
+  expect verdict(jig_book_beside([40, 40, 40], "press", 40, [160, 160, 160])) == :no_clear_fall
+}
+
+test "a station with hardly any defects shows no trend" {
+  expect first_finding(beside_press(each(0, 2), 0)).evidence.trend is none
+}
+
+test "a station is untouched until it has a measure on the same defect" {
+  for (week, defect, expected) in [
+    (2, "burr", Verdict.held),
+    (5, "burr", :held),
+    (6, "burr", :fell_elsewhere_too),
+    (2, "dent", :fell_elsewhere_too),
+  ] {
+    var book = beside_press(40, 10)
+    start(edit book, "die", week, "press", defect)
+    expect verdict(book) == expected
+  }
+}
+
+test "a station is untouched again if its measure stopped before the baseline" {
+  var book = beside_press(40, 10)
+  start(edit book, "die", -5, "press", baseline_weeks: 0)
+  stop(edit book, "die", 0)
+  expect verdict(book) == :held
+  stop(edit book, "die", -1)
+  expect verdict(book) == :fell_elsewhere_too
+}
+
+test "work that shifts to a cleaner station isn't a trend" {
+  var book = new_book()
+  history(edit book, "press", 100, [100, 100, 100])
+  history(edit book, "weld", 40, [10, 10, 10])
+  history(edit book, "paint", 1, [])
+  start(edit book, "jig")
+  tally(edit book, "paint", 5, [50, 50, 50], units: 50_000)
+  expect first_finding(book).evidence.trend?.factor == 1.0
 }

@@ -59,3 +59,12 @@ pub fn jig_book(later: [Count], units: Positive = 3000) -> Book {
   start(edit book, "jig", units: units)
   book
 }
+
+// The same, with another station's history in the baseline too.
+pub fn jig_book_beside(later: [Count], other: Str, usual: Count, other_later: [Count]) -> Book {
+  var book = new_book()
+  history(edit book, "weld", 40, later)
+  history(edit book, other, usual, other_later)
+  start(edit book, "jig")
+  book
+}

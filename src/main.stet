@@ -38,11 +38,20 @@ fn typed_tally(known: [Name], units: Count, counts: [DefectCount]) -> Tally {
 
 fn start_measure(plan: Plan, baseline_weeks: Count, this_week: Week) -> Text {
   saved = storage.update((edit book) => book.start(plan, baseline_weeks, this_week))
-  frozen = saved.measures[saved.find_measure(plan.name)].baseline.own
+  baseline = saved.measures[saved.find_measure(plan.name)].baseline
+  frozen = baseline.own
   defects = frozen.sum(reading => reading.defects)
   units = frozen.sum(reading => reading.units)
-  "Started {plan.name}. Its baseline is frozen at {defects.with_commas()} {plan.defect}"
-    + " in {units.with_commas()} units, over {frozen.size.with_noun("week", "weeks")}.\n"
+  var output =
+    "Started {plan.name}. Its baseline is frozen at {defects.with_commas()} {plan.defect}"
+      + " in {units.with_commas()} units, over {frozen.size.with_noun("week", "weeks")}.\n"
+  for station, readings in baseline.others {
+    if readings.is_empty() and not frozen.is_empty() {
+      output += "It won't be compared with {station}, which has no counts for those weeks.\n"
+    }
+  }
+
+  output
 }
 
 // Returns what to print.

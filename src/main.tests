@@ -139,6 +139,7 @@ test "a baseline is the latest working weeks before the start, whatever happens 
     output_of("tally 2020-W02 press 70 burr=7")
     expect output_of("start 2020-W05 weld burr jig --units 10 --baseline-weeks 2")
       == "Started jig. Its baseline is frozen at 32 burr in 2,300 units, over 2 weeks.\n"
+        + "It won't be compared with paint, which has no counts for those weeks.\n"
     frozen = saved_book().measures[0].baseline
     for command in [
       "tally 2020-W03 weld 300 burr=99 --correct",

@@ -45,6 +45,15 @@ pub data Measure { plan: Plan, baseline: Baseline, status: Status }
 
 pub fn Measure.is_in_place(self) -> Bool { @status is :on_trial | :standard }
 
+// Whether it hadn't ended before this week.
+pub fn Measure.lasts_until(self, week: Week) -> Bool {
+  match @status {
+    :on_trial | :standard => true
+    :stopped(last_week) => week.index <= last_week.index
+    :canceled => false
+  }
+}
+
 // No measure is lost, and each keeps the baseline and the plan that it started with.
 pub spec fn keeps_baselines(was: [Measure], now: [Measure]) -> Bool {
   was.size <= now.size and every i in 0..was.size {

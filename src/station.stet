@@ -13,7 +13,7 @@ pub data Tally { units: Count, defects: Map<Name, Count> }
 pub data Station { name: Name, tallies: Map<Week, Tally> = Map() }
 
 // One type of defect, at one station, in one week.
-pub data Reading { week: Week, units: Count, defects: Count }
+pub data Reading { week: Week, units: Count, defects: Count } where units > 0
 
 // A week says nothing about a defect if no units were made, or if that type wasn't counted.
 fn Station.reading(self, defect: Name, week: Week) -> Reading? {
