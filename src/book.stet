@@ -29,6 +29,8 @@ fn Book.place_on_line(self, name: Name) -> Size {
 
 pub fn Book.station(self, name: Name) -> read Station { @stations[@place_on_line(name)] }
 
+pub fn Book.stations_after(self, name: Name) -> [Station] { @stations[@place_on_line(name) + 1..] }
+
 // In order, the weeks for which any station has a tally.
 pub fn Book.tallied_weeks(self) -> List<Week> {
   Set.of(@stations.flat_map(station => station.tallies.keys())).keys().sorted_by(week => week.index)

@@ -1,5 +1,6 @@
 // What the tallies show about a measure's station and defect since it began.
 import ./book { Book }
+import ./downstream { Downstream }
 import ./measure { Measure, Plan }
 import ./rate { Change, Rate }
 import ./station { Reading }
@@ -15,18 +16,21 @@ pub data Evidence {
   lately: Change,   // From the baseline to the latest of them.
   relapse: Relapse?,
   trend: Trend?,
+  downstream: Downstream,
 }
 
 pub fn Evidence.gather(book: Book, measure: Measure) -> Evidence {
   results = measure.plan.results(book.station(measure.plan.station))
   before = Rate.over(measure.baseline.own)
-  lately = Change { before, after: Rate.over(latest_trial(measure.plan, results)) }
+  latest = latest_trial(measure.plan, results)
+  lately = Change { before, after: Rate.over(latest) }
   Evidence {
     weeks: results.size,
     overall: Change { before, after: Rate.over(results) },
     lately,
     relapse: find_relapse(results, lately),
     trend: Trend.beside(book, measure, results),
+    downstream: Downstream.of(book, measure, results, latest),
   }
 }
 

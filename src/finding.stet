@@ -7,6 +7,7 @@ pub type Verdict =
   | not_in_place
   | no_baseline
   | relapsed
+  | moved_downstream
   | too_early
   | worse
   | no_clear_fall
@@ -19,6 +20,7 @@ fn decide(measure: Measure, evidence: Evidence) -> Verdict {
   if not measure.is_in_place() { return :not_in_place }
   if evidence.overall.before.units == 0 { return :no_baseline }
   if evidence.relapse is not none { return :relapsed }
+  if not evidence.downstream.moved_to.is_empty() { return :moved_downstream }
   if not measure.plan.is_enough(evidence.overall.after.units, evidence.weeks) { return :too_early }
   if evidence.overall.is_clear_rise() { return :worse }
   if not evidence.overall.is_clear_fall() or not evidence.lately.fell_by_a_quarter() {
@@ -42,7 +44,9 @@ pub spec fn has_required_units(book: Book, plan: Plan) -> Bool {
 
 pub spec fn is_sound(evidence: Evidence) -> Bool {
   (was, now) = (evidence.overall.before, evidence.overall.after)
-  now.defects * was.units < was.defects * now.units and evidence.relapse is none
+  now.defects * was.units < was.defects * now.units
+    and evidence.relapse is none
+    and evidence.downstream.moved_to.is_empty()
 }
 
 pub fn Finding.of(book: Book, measure: Measure) -> Finding {

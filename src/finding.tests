@@ -123,3 +123,32 @@ test "work that shifts to a cleaner station isn't a trend" {
   tally(edit book, "paint", 5, [50, 50, 50], units: 50_000)
   expect first_finding(book).evidence.trend?.factor == 1.0
 }
+
+test "a rise at a later station is a move, and one at an earlier station isn't" {
+  expect verdict(jig_book_beside([10, 10, 10], "paint", each(0, 5), [30, 30, 30]))
+    == :moved_downstream
+  expect verdict(jig_book_beside([10, 10, 10], "press", 5, [30, 30, 30])) == :held
+}
+
+test "a move is reported before the trial is over" {
+  expect verdict(jig_book_beside([10], "paint", 5, [30])) == :moved_downstream
+}
+
+test "nothing has moved if nothing left, or if the rise is far smaller than the fall" {
+  expect verdict(jig_book_beside([40, 40, 40], "paint", 5, [30, 30, 30])) == :no_clear_fall
+  expect verdict(jig_book_beside([10, 10, 10], "paint", 0, [7, 7, 7])) == :held
+  expect verdict(jig_book_beside([10, 10, 10], "paint", 0, [8, 8, 8])) == :moved_downstream
+}
+
+test "defects can spread over several later stations" {
+  var book = new_book()
+  history(edit book, "press", 40, [10, 10, 10])
+  for later in ["weld", "paint"] { history(edit book, later, 0, [5, 5, 5]) }
+  start(edit book, "die", station: "press")
+  expect first_finding(book).evidence.downstream.moved_to.size == 2
+}
+
+test "a move ends when the later station recovers, and not when it stops counting" {
+  expect verdict(jig_book_beside(weeks_of(6, 10), "paint", 5, [30, 30, 30, 5, 5, 5])) == :held
+  expect verdict(jig_book_beside(weeks_of(6, 10), "paint", 5, [30, 30, 30])) == :moved_downstream
+}
