@@ -126,3 +126,10 @@ pub fn Book.cancel(edit self, name: Name) {
   if not plan.results(@station(plan.station)).is_empty() { fail Refusal.has_results(name) }
   @measures[at].status = :canceled
 }
+
+// Only the agenda knows which measures are ready, so package.stet lets nothing else call this.
+pub fn Book.make_standard(edit self, positions: [Size]) {
+  for at, edit measure in @measures {
+    if measure.status is :on_trial and positions.has(at) { measure.status = :standard }
+  }
+}

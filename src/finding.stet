@@ -16,6 +16,8 @@ pub type Verdict =
 
 pub data Finding { measure: Measure, evidence: Evidence, verdict: Verdict }
 
+pub fn Finding.is_on_trial(self) -> Bool { @measure.status is :on_trial }
+
 fn decide(measure: Measure, evidence: Evidence) -> Verdict {
   if not measure.is_in_place() { return :not_in_place }
   if evidence.overall.before.units == 0 { return :no_baseline }

@@ -4,6 +4,7 @@ import csv
 import io
 import json
 import system
+import ./agenda
 import ./book { Book }
 import ./command { Command, DefectCount }
 import ./measure { Plan, keeps_baselines }
@@ -92,6 +93,12 @@ fn run(command: Command, this_week: Week) -> Text {
       (required_units, required_weeks) = (options.units, options.weeks)
       plan = Plan { name, station, defect, started, required_units, required_weeks }
       start_measure(plan, options.baseline_weeks, this_week)
+    }
+    :adopt(name) => {
+      saved = storage.update((edit book) => agenda.adopt(edit book, name))
+      standards = agenda.item_with(saved, name).findings
+        .filter(finding => finding.measure.status is :standard)
+      "Now standard: {Name.join(standards.map(finding => finding.measure.plan.name), " + ")}.\n"
     }
     :stop(week, name) => {
       storage.update((edit book) => book.stop(name, week, this_week))

@@ -23,6 +23,8 @@ pub type Refusal =
   | was_canceled(measure: Name)
   | not_stopped(measure: Name)
   | has_results(measure: Name)
+  | not_in_place(measure: Name)
+  | not_ready(measure: Name, section: Text)
 
 pub fn Refusal.message(self) -> Text {
   match self {
@@ -49,5 +51,8 @@ pub fn Refusal.message(self) -> Text {
     :was_canceled(measure) => "{measure} was canceled"
     :not_stopped(measure) => "{measure} isn't stopped"
     :has_results(measure) => "{measure} already has results, so it can only be stopped"
+    :not_in_place(measure) => "{measure} is no longer in place"
+    :not_ready(measure, section) =>
+      "{measure} can't be adopted. It's on the agenda under: {section}"
   }
 }

@@ -1,0 +1,107 @@
+// Sorts the measures into the meeting's items, and lets the circle adopt those that are ready.
+import ./book { Book }
+import ./finding { Finding, has_required_units, is_sound }
+import ./name { Name }
+import ./overlap { ran_together }
+import ./refusal { Refusal }
+
+// In the order that the meeting takes them.
+pub table Section | title: Str {
+  ready           | "Ready to become standard"
+  relapsed        | "Relapses"
+  moved           | "Defects that seem to have moved downstream"
+  confounded      | "Cannot be told apart from another change"
+  not_working     | "Not shown to work"
+  waiting         | "Not judged yet"
+  standard        | "Standards under watch"
+  closed          | "No longer in place"
+}
+
+// One measure, or all of those that overlap.
+pub data Item { section: Section, findings: List<Finding> }
+
+// Bad news about any of a group's measures comes first, and good news has to be about all of them.
+fn section_for(findings: [Finding]) -> Section {
+  if findings.any(finding => finding.verdict is :relapsed) { return :relapsed }
+  if findings.any(finding => finding.verdict is :moved_downstream) { return :moved }
+  if not findings.any(finding => finding.measure.is_in_place()) { return :closed }
+  if not findings.any(finding => finding.is_on_trial()) { return :standard }
+  if findings.all(finding => not finding.is_on_trial() or finding.verdict is :held) {
+    return :ready
+  }
+
+  if findings.size > 1 or findings[0].verdict is :fell_elsewhere_too { return :confounded }
+  if findings[0].verdict is :too_early | :no_baseline { :waiting } else { :not_working }
+}
+
+pub spec fn Item.reports(self, book: Book, at: Int) -> Bool {
+  any finding in @findings { identical(finding.measure, book.measures[at]) }
+}
+
+spec fn Item.is_fair(self, book: Book) -> Bool {
+  every finding in @findings {
+    (if finding.verdict is :relapsed { @section is :relapsed })
+      and if @section is :ready and finding.measure.status is :on_trial {
+        has_required_units(book, finding.measure.plan) and is_sound(finding.evidence)
+      }
+  }
+}
+
+fn Item.of(book: Book, group: [Size]) -> Item {
+  claim if succeeds {
+    result.is_fair(book) and result.findings.size == group.size and every k in 0..group.size {
+      identical(result.findings[k].measure, book.measures[group[k]])
+    }
+  }
+
+  findings = group.map(at => Finding.of(book, book.measures[at]))
+  Item { section: section_for(findings), findings }
+}
+
+pub fn items(book: Book) -> List<Item> {
+  // No measure is left out.
+  claim if succeeds {
+    every at in 0..book.measures.size {
+      any item in result { item.reports(book, at) }
+    }
+  }
+
+  // An item that has one measure has every measure that overlaps it.
+  claim if succeeds {
+    every item in result {
+      every finding in item.findings {
+        every at in 0..book.measures.size {
+          if ran_together(finding.measure, book.measures[at]) { item.reports(book, at) }
+        }
+      }
+    }
+  }
+
+  claim if succeeds {
+    every item in result { item.is_fair(book) }
+  }
+
+  overlap.groups(book.measures).map(group => Item.of(book, group))
+}
+
+fn group_with(book: Book, name: Name) -> List<Size> {
+  at = book.find_measure(name)
+  overlap.groups(book.measures).first_where(group => group.has(at))
+    else panic("every measure is in a group")
+}
+
+pub fn item_with(book: Book, name: Name) -> Item { Item.of(book, group_with(book, name)) }
+
+// Makes a measure standard, along with those on trial that it can't be told apart from.
+pub fn adopt(edit book: Book, name: Name) {
+  // Nothing becomes standard before its required units have been made.
+  claim every at, was in old book.measures {
+    book.measures[at].status == was.status or has_required_units(old book, was.plan)
+  }
+
+  if not book.measures[book.find_measure(name)].is_in_place() { fail Refusal.not_in_place(name) }
+  group = group_with(book, name)
+  section = Item.of(book, group).section
+  if section is not :ready { fail Refusal.not_ready(name, section.title) }
+  book.make_standard(group)
+}

@@ -1,0 +1,66 @@
+import ./helpers { jig_book, jig_book_beside, named, start, stop, tally }
+import ./measure { Status }
+
+fn sections(book: Book) -> List<Section> { items(book).map(item => item.section) }
+fn statuses(book: Book) -> List<Status> { book.measures.map(measure => measure.status) }
+
+test "a lone measure goes where its verdict says, and is only adopted if it's ready" {
+  for (found, expected) in [
+    (jig_book([10, 10]), Section.waiting),
+    (jig_book([10, 10, 40]), Section.relapsed),
+    (jig_book([40, 40, 40]), Section.not_working),
+    (jig_book([80, 80, 80]), Section.not_working),
+    (jig_book_beside([10, 10, 10], "paint", 5, [30, 30, 30]), Section.moved),
+    (jig_book_beside([10, 10, 10], "press", 40, [10, 10, 10]), Section.confounded),
+  ] {
+    var book = copy found
+    expect sections(book) == [expected]
+    expect adopt(edit book, named("jig")) fails :not_ready(_, _)
+  }
+}
+
+test "a standard is still watched for a relapse" {
+  var book = jig_book([10, 10, 10])
+  expect sections(book) == [:ready]
+  adopt(edit book, named("jig"))
+  expect sections(book) == [:standard]
+  tally(edit book, "weld", 8, [40])
+  expect sections(book) == [:relapsed]
+}
+
+test "measures that overlap wait for each other's units, and are adopted together" {
+  var book = jig_book([10, 10, 10])
+  start(edit book, "training", units: 4000)
+  expect sections(book) == [:confounded]
+  expect adopt(edit book, named("jig")) fails :not_ready(_, _)
+  tally(edit book, "weld", 8, [10])
+  adopt(edit book, named(each("jig", "training")))
+  expect statuses(book) == [:standard, :standard]
+}
+
+test "a stopped measure stays in the item, but isn't adopted" {
+  var book = jig_book([10, 10, 10])
+  start(edit book, "training")
+  stop(edit book, "training", 4)
+  expect item_with(book, named("jig")).findings.size == 2
+  expect adopt(edit book, named("training")) fails :not_in_place(_)
+  adopt(edit book, named("jig"))
+  expect statuses(book) is [:standard, :stopped(_)]
+}
+
+test "a later measure can't ride on a standard's gain" {
+  var book = jig_book(List.filled(9, 10))
+  adopt(edit book, named("jig"))
+  start(edit book, "poster", 10)
+  expect sections(book) == [:confounded]
+}
+
+test "a second measure can mend a standard's relapse" {
+  var book = jig_book([10, 10, 10])
+  adopt(edit book, named("jig"))
+  tally(edit book, "weld", 8, [40, 40, 40, 40, 40])
+  start(edit book, "clamp", 12)
+  expect sections(book) == [:relapsed]
+  tally(edit book, "weld", 13, [10, 10, 10])
+  expect sections(book) == [:ready]
+}
