@@ -18,6 +18,7 @@ pub type Command =
   | sheet                                // print every tally as such a sheet
   // start a countermeasure, and freeze its baseline
   | start(week: Week, station: Name, defect: Name, measure: Name, StartOptions)
+  | agenda                           // print the meeting's agenda
   | adopt(measure: Name)             // make a ready fix standard, with any that overlap it
   | stop(week: Week, measure: Name)  // say that this was a measure's last week
   | unstop(measure: Name)            // undo a stop that was entered by mistake

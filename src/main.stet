@@ -10,6 +10,7 @@ import ./command { Command, DefectCount }
 import ./measure { Plan, keeps_baselines }
 import ./name { Name }
 import ./refusal { Refusal }
+import ./report
 import ./sheet
 import ./station { Count, Tally }
 import ./storage
@@ -94,6 +95,7 @@ fn run(command: Command, this_week: Week) -> Text {
       plan = Plan { name, station, defect, started, required_units, required_weeks }
       start_measure(plan, options.baseline_weeks, this_week)
     }
+    :agenda => report.of_agenda(storage.load())
     :adopt(name) => {
       saved = storage.update((edit book) => agenda.adopt(edit book, name))
       standards = agenda.item_with(saved, name).findings

@@ -1,0 +1,176 @@
+// Puts the agenda into words.
+import unicode
+import ./agenda { Item, Section }
+import ./book { Book }
+import ./evidence { Evidence }
+import ./finding { Finding, Verdict }
+import ./measure { Measure }
+import ./name { Name }
+import ./rate { Change, Rate }
+
+pub fn of_agenda(book: Book) -> Text {
+  items = agenda.items(book)
+  var text = heading(book)
+  for section in Section.all {
+    listed = items.filter(item => item.section == section)
+    if listed.is_empty() and section is not :ready | :relapsed | :moved { continue }
+
+    text += "\n{section.title.upper_ascii()}\n"
+    if listed.is_empty() { text += "  None.\n" }
+    text += listed.map(item => item_text(item)).join("\n")
+  }
+
+  text
+}
+
+fn heading(book: Book) -> Text {
+  weeks = book.tallied_weeks()
+  latest = weeks.last() else return "Agenda, with no tallies yet\n"
+  missing = book.stations.filter_map(station => {
+    if station.tallies.has(latest) { none } else { station.name }
+  })
+
+  var text = "Agenda, with tallies up to {latest}\n"
+  if not missing.is_empty() {
+    text += "That week is missing from: {Name.join(missing, ", ")}\n"
+  }
+
+  text
+}
+
+fn names_of(findings: [Finding]) -> Text {
+  Name.join(findings.map(finding => finding.measure.plan.name), " + ")
+}
+
+fn item_text(item: Item) -> Text {
+  plan = item.findings[0].measure.plan
+  var text = "* {names_of(item.findings)}: {plan.defect} at {plan.station}\n"
+  if item.findings.size > 1 {
+    text += "  These overlap and cannot be told apart, so none of them gets sole credit.\n"
+  }
+
+  for finding in item.findings {
+    text += "  {status_text(finding.measure)}\n"
+    if finding.measure.is_in_place() { text += indented_table(finding_rows(finding)) }
+  }
+
+  if item.section is :ready {
+    text += "  To decide: adopt {names_of(item.findings.filter(each => each.is_on_trial()))}?\n"
+  }
+
+  text
+}
+
+fn status_text(measure: Measure) -> Text {
+  began = "{measure.plan.name} began in {measure.plan.started}"
+  match measure.status {
+    :on_trial => "{began}, and is on trial."
+    :standard => "{began}, and is standard."
+    :stopped(last_week) => "{began}, and stopped after {last_week}."
+    :canceled => "{measure.plan.name} was canceled."
+  }
+}
+
+// These speak of the defects and never of the measure, which may not be the only one at work.
+table sentence(verdict: Verdict) -> Str {
+  :not_in_place       => "It's no longer judged."
+  :no_baseline        => "There's no baseline to compare with."
+  :relapsed           => "The defects fell, but at least half of that gain has been lost."
+  :moved_downstream   => "The defects fell here, but rose further down the line."
+  :too_early          => "It's too early to say."
+  :worse              => "The defects have clearly risen."
+  :no_clear_fall      => "There's no clear, lasting fall of a quarter or more."
+  :fell_elsewhere_too => "The defects fell, but not clearly more than at untouched stations."
+  :held               => "The defects clearly fell, and have stayed down."
+}
+
+fn finding_rows(finding: Finding) -> List<List<Text>> {
+  (plan, evidence) = (finding.measure.plan, finding.evidence)
+  var rows = if finding.verdict is :no_baseline {
+    List<List<Text>>()
+  } else {
+    evidence_rows(evidence)
+  }
+
+  made = evidence.overall.after.units
+  if not plan.is_enough(made, evidence.weeks) {
+    units = "{made.with_commas()} of {plan.required_units.with_commas()} units"
+    rows.push(["Trial", "{units}, and {evidence.weeks} of {plan.required_weeks} weeks"])
+  }
+
+  rows.push(["Verdict", sentence(finding.verdict)])
+  rows
+}
+
+fn evidence_rows(evidence: Evidence) -> List<List<Text>> {
+  var rows: List<List<Text>> = [["Baseline", rate_text(evidence.overall.before)]]
+  if evidence.weeks == 0 { return rows }
+
+  if evidence.relapse is some(relapse) {
+    baseline = evidence.overall.before
+    rows.push(["At first", change_text(Change { before: baseline, after: relapse.change.before })])
+    rows.push([
+      "From {relapse.since}",
+      change_text(Change { before: baseline, after: relapse.change.after }),
+    ])
+  } else {
+    rows.push(["Since", change_text(evidence.overall)])
+    if evidence.lately != evidence.overall { rows.push(["Lately", change_text(evidence.lately)]) }
+  }
+
+  untouched = if evidence.trend is some(trend) {
+    "{factor_text(trend.factor)} at {Name.join(trend.stations, ", ")}"
+  } else {
+    "too few of these defects elsewhere to compare with"
+  }
+
+  rows.push(["Untouched", untouched])
+
+  for rise in evidence.downstream.moved_to {
+    rows.push([
+      "At {rise.station}",
+      "{rate_text(rise.change.after)}, up from {per_thousand(rise.change.before)}",
+    ])
+  }
+
+  if not evidence.downstream.unchecked.is_empty() {
+    rows.push([
+      "Downstream",
+      "no counts to check at {Name.join(evidence.downstream.unchecked, ", ")}",
+    ])
+  }
+
+  rows
+}
+
+fn indented_table(rows: [List<Text>]) -> Text {
+  unicode.format_table(rows, []).lines().map(line => "    {line}\n").join("")
+}
+
+// Has at least two significant digits, since some lines count their defects in parts per million.
+fn per_thousand(rate: Rate) -> Text {
+  value = rate.per_unit() * 1000.0
+  var places = 1
+  while value > 0.0 and value * 10.0.powi(places) < 10.0 { places += 1 }
+  value.to_fixed(places)
+}
+
+fn rate_text(rate: Rate) -> Text {
+  "{per_thousand(rate)} per 1,000 ({rate.defects.with_commas()} in {rate.units.with_commas()})"
+}
+
+fn change_text(change: Change) -> Text {
+  if change.before.defects == 0 { return rate_text(change.after) }
+  "{rate_text(change.after)}, {factor_text(change.after.per_unit() / change.before.per_unit())}"
+}
+
+fn factor_text(factor: F64) -> Text {
+  percent = ((factor - 1.0).abs() * 100.0).to_fixed(0)
+  if percent == "0" {
+    "unchanged"
+  } else if factor < 1.0 {
+    "down {percent}%"
+  } else {
+    "up {percent}%"
+  }
+}

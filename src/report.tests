@@ -1,0 +1,90 @@
+import ./helpers { jig_book, jig_book_beside, new_book, start, stop, tally }
+import ./station { Count }
+
+test "an empty book still has the three main headings" {
+  expect of_agenda(new_book()) == """
+    Agenda, with no tallies yet
+
+    READY TO BECOME STANDARD
+      None.
+
+    RELAPSES
+      None.
+
+    DEFECTS THAT SEEM TO HAVE MOVED DOWNSTREAM
+      None.
+
+    """
+}
+
+test "a success names those that share it, and says what couldn't be checked" {
+  var book = jig_book([10, 10, 10])
+  start(edit book, "training")
+  stop(edit book, "training", 5)
+  expect heading(book)
+    == "Agenda, with tallies up to 1970-W08\nThat week is missing from: press, paint\n"
+  expect item_text(agenda.items(book)[0]) == """
+    * jig + training: burr at weld
+      These overlap and cannot be told apart, so none of them gets sole credit.
+      jig began in 1970-W05, and is on trial.
+        Baseline    40.0 per 1,000 (160 in 4,000)
+        Since       10.0 per 1,000 (30 in 3,000), down 75%
+        Untouched   too few of these defects elsewhere to compare with
+        Downstream  no counts to check at paint
+        Verdict     The defects clearly fell, and have stayed down.
+      training began in 1970-W05, and stopped after 1970-W06.
+      To decide: adopt jig?
+
+    """
+}
+
+test "a move says where to, and an unfinished trial says how far it has got" {
+  text = of_agenda(jig_book_beside([10], "paint", 5, [30]))
+  expect text.contains("At paint   30.0 per 1,000 (30 in 1,000), up from 5.0\n")
+  expect text.contains("Trial      1,000 of 3,000 units, and 1 of 3 weeks\n")
+}
+
+test "a rate in parts per million isn't rounded away" {
+  expect per_thousand(Rate { defects: 34, units: 10_000_000 }) == "0.0034"
+  expect per_thousand(Rate { defects: 0, units: 1 }) == "0.0"
+  expect per_thousand(Rate { defects: 2, units: 1_000_000_000_000_000_000 }) == "0.0000000000000020"
+}
+
+type Place = press | weld | paint
+type EarlyWeek = Int where 0 <= it <= 9
+
+type Step =
+  | count(place: Place, week: EarlyWeek, units: Count, burrs: Count)
+  | begin(place: Place, week: EarlyWeek, thousands: EarlyWeek)
+
+// It starts from a fix that's ready, so that many runs end with one.
+test "the printed agenda never offers a fix early or alone" (steps: List<Step>) {
+  var book = jig_book([10, 10, 10])
+  var made = Map.of_pairs(List.filled_by(8, week => ((Place.weld, Int(week)), 1000)))
+  var begun: List<(Text, Place, Int, Int)> = [("jig", :weld, 4, 3000)]
+  for step in steps {
+    match step {
+      :count(place, week, units, burrs) => {
+        tally(edit book, place.name, week, [burrs], units) catch :defects_without_units { continue }
+        made[(place, week)] = units
+      }
+      :begin(place, week, thousands) => {
+        (name, required) = ("fix{begun.size}", thousands * 1000 + 1)
+        start(edit book, name, week, place.name, units: required) catch :no_baseline(_) { continue }
+        begun.push((name, place, week, required))
+      }
+    }
+  }
+
+  text = of_agenda(book)
+  (ready, _) = text.cut_text("RELAPSES")
+  for (name, place, began, required) in begun {
+    together = begun.filter(other => other.1 == place).map(other => other.0).join(" + ")
+    expect text.count("* {together}: burr at {place.name}\n") == 1
+    expect text.count("  {name} began") == 1
+
+    var units = 0
+    for week in began + 1..10 { units += made.get((place, week)) else 0 }
+    if units < required { expect not ready.contains("  {name} began") }
+  }
+}
