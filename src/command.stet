@@ -19,6 +19,7 @@ pub type Command =
   // start a countermeasure, and freeze its baseline
   | start(week: Week, station: Name, defect: Name, measure: Name, StartOptions)
   | agenda                           // print the meeting's agenda
+  | show(measure: Name)              // print a measure's baseline and results, week by week
   | adopt(measure: Name)             // make a ready fix standard, with any that overlap it
   | stop(week: Week, measure: Name)  // say that this was a measure's last week
   | unstop(measure: Name)            // undo a stop that was entered by mistake

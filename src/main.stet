@@ -96,6 +96,7 @@ fn run(command: Command, this_week: Week) -> Text {
       start_measure(plan, options.baseline_weeks, this_week)
     }
     :agenda => report.of_agenda(storage.load())
+    :show(name) => report.of_measure(storage.load(), name)
     :adopt(name) => {
       saved = storage.update((edit book) => agenda.adopt(edit book, name))
       standards = agenda.item_with(saved, name).findings

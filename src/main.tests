@@ -185,6 +185,23 @@ test "a measure that has results can be stopped, but not struck out" with scenar
   })
 }
 
+test "a fix is tried, adopted, and caught when it fades" with scenarios {
+  with_book(() => {
+    output_of("start 2020-W02 weld burr jig --units 2000 --weeks 1")
+    output_of("tally 2020-W02 weld 5000")
+    output_of("tally 2020-W03 weld 1999 burr=9")
+    expect_refusal("adopt jig", "jig can't be adopted. It's on the agenda under: Not judged yet")
+    output_of("tally 2020-W04 weld 1")
+    expect output_of("agenda").contains("READY TO BECOME STANDARD\n* jig: burr at weld\n")
+    expect output_of("adopt jig") == "Now standard: jig.\n"
+    expect output_of("show jig").starts_with("STANDARDS UNDER WATCH\n")
+    output_of("tally 2020-W05 weld 1000 burr=38")
+    printed = output_of("agenda")
+    expect printed.contains("RELAPSES\n* jig: burr at weld\n")
+    expect printed.contains("From 2020-W05  38.0 per 1,000 (38 in 1,000), down 5%\n")
+  })
+}
+
 test "a book is never replaced, even a damaged one" with scenarios {
   with_book(() => {
     expect_refusal("init saw", "this folder already has a circle.json")

@@ -8,6 +8,8 @@ import ./measure { Measure }
 import ./name { Name }
 import ./rate { Change, Rate }
 
+const bar_width = 24
+
 pub fn of_agenda(book: Book) -> Text {
   items = agenda.items(book)
   var text = heading(book)
@@ -21,6 +23,35 @@ pub fn of_agenda(book: Book) -> Text {
   }
 
   text
+}
+
+// A measure's agenda item, and then the weeks behind it for each measure in that item.
+pub fn of_measure(book: Book, name: Name) -> Text {
+  item = agenda.item_with(book, name)
+  var text = "{item.section.title.upper_ascii()}\n{item_text(item)}"
+  for finding in item.findings {
+    text += "\n  {finding.measure.plan.name}, week by week\n"
+    text += indented_table(weekly_rows(book, finding.measure))
+  }
+
+  text
+}
+
+fn weekly_rows(book: Book, measure: Measure) -> List<List<Text>> {
+  results = measure.plan.results(book.station(measure.plan.station))
+  readings = measure.baseline.own + results.filter(reading => measure.lasts_until(reading.week))
+  rates = readings.map(reading => Rate.over([reading]))
+  highest = rates.max_by(rate => rate.per_unit()) else return [["No weeks."]]
+
+  var rows = List<List<Text>>()
+  for at, rate in rates {
+    share = if rate.defects == 0 { 0.0 } else { rate.per_unit() / highest.per_unit() }
+    bar = "#".repeat((share * F64(bar_width)).ceil().to_int_clamped(0, bar_width))
+    period = if at < measure.baseline.own.size { "frozen" } else { "after" }
+    rows.push(["{readings[at].week}", period, rate_text(rate), bar])
+  }
+
+  rows
 }
 
 fn heading(book: Book) -> Text {

@@ -1,4 +1,4 @@
-import ./helpers { jig_book, jig_book_beside, new_book, start, stop, tally }
+import ./helpers { jig_book, jig_book_beside, named, new_book, start, stop, tally }
 import ./station { Count }
 
 test "an empty book still has the three main headings" {
@@ -42,6 +42,28 @@ test "a move says where to, and an unfinished trial says how far it has got" {
   text = of_agenda(jig_book_beside([10], "paint", 5, [30]))
   expect text.contains("At paint   30.0 per 1,000 (30 in 1,000), up from 5.0\n")
   expect text.contains("Trial      1,000 of 3,000 units, and 1 of 3 weeks\n")
+}
+
+test "a measure is shown with its frozen weeks, and with those that overlap it" {
+  var book = jig_book([10, 0])
+  start(edit book, "training", baseline_weeks: 0)
+  stop(edit book, "training", 4)
+  tally(edit book, "weld", 0, [99])
+  text = of_measure(book, named(each("jig", "training")))
+  expect text.starts_with("CANNOT BE TOLD APART FROM ANOTHER CHANGE\n* jig + training:")
+  expect text.ends_with("""
+      jig, week by week
+        1970-W01  frozen  40.0 per 1,000 (40 in 1,000)  ########################
+        1970-W02  frozen  40.0 per 1,000 (40 in 1,000)  ########################
+        1970-W03  frozen  40.0 per 1,000 (40 in 1,000)  ########################
+        1970-W04  frozen  40.0 per 1,000 (40 in 1,000)  ########################
+        1970-W06  after   10.0 per 1,000 (10 in 1,000)  ######
+        1970-W07  after   0.0 per 1,000 (0 in 1,000)
+
+      training, week by week
+        No weeks.
+
+    """)
 }
 
 test "a rate in parts per million isn't rounded away" {
