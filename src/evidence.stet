@@ -24,13 +24,14 @@ pub fn Evidence.gather(book: Book, measure: Measure) -> Evidence {
   before = Rate.over(measure.baseline.own)
   latest = latest_trial(measure.plan, results)
   lately = Change { before, after: Rate.over(latest) }
+  downstream = Downstream.of(book, measure, results, latest)
   Evidence {
     weeks: results.size,
     overall: Change { before, after: Rate.over(results) },
     lately,
     relapse: find_relapse(results, lately),
-    trend: Trend.beside(book, measure, results),
-    downstream: Downstream.of(book, measure, results, latest),
+    trend: Trend.beside(book, measure, results, downstream.moved_to),
+    downstream,
   }
 }
 

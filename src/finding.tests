@@ -152,3 +152,8 @@ test "a move ends when the later station recovers, and not when it stops countin
   expect verdict(jig_book_beside(weeks_of(6, 10), "paint", 5, [30, 30, 30, 5, 5, 5])) == :held
   expect verdict(jig_book_beside(weeks_of(6, 10), "paint", 5, [30, 30, 30])) == :moved_downstream
 }
+
+test "a station that the defects moved to isn't untouched" {
+  expect first_finding(jig_book_beside([10, 10, 10], "paint", 5, [30, 30, 30])).evidence.trend
+    is none
+}

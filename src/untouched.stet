@@ -1,5 +1,6 @@
 // What happened to a defect where nothing was done about it.
 import ./book { Book }
+import ./downstream { Rise }
 import ./measure { Measure }
 import ./name { Name }
 import ./rate { Rate }
@@ -24,12 +25,13 @@ fn was_touched(book: Book, station: Name, defect: Name, first: Week, last: Week)
 
 // Each station is set against its own baseline, so that work that shifts from a clean station to a
 // dirty one isn't taken for a trend.
-pub fn Trend.beside(book: Book, measure: Measure, results: [Reading]) -> Trend? {
+pub fn Trend.beside(book: Book, measure: Measure, results: [Reading], moved_to: [Rise]) -> Trend? {
   defect = measure.plan.defect
   first = (try measure.baseline.own.first()).week
   var stations = List<Name>(), frozen = 0.0, expected = 0.0, seen = 0.0
   for station in book.stations {
     baseline = measure.baseline.others.get(station.name) else continue
+    if moved_to.any(rise => rise.station == station.name) { continue }
 
     // A station that gets its own measure later still speaks for the weeks before that.
     untouched = results.partition_point(reading => {
