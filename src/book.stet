@@ -31,6 +31,11 @@ pub fn Book.station(self, name: Name) -> read Station { @stations[@place_on_line
 
 pub fn Book.stations_after(self, name: Name) -> [Station] { @stations[@place_on_line(name) + 1..] }
 
+// Correcting an old week mustn't make up a zero for a type that nobody was counting then.
+pub fn Book.defects_counted(self, station: Name, week: Week) -> List<Name> {
+  if @station(station).tallies.get(week) is some(tally) { tally.defects.keys() } else { @defects }
+}
+
 // In order, the weeks for which any station has a tally.
 pub fn Book.tallied_weeks(self) -> List<Week> {
   Set.of(@stations.flat_map(station => station.tallies.keys())).keys().sorted_by(week => week.index)

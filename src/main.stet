@@ -24,14 +24,14 @@ claim before storage.save(now) {
 claim never uses files except [files.read, io.lock, io.save_new, storage.save]
 
 // As on a check sheet, a type of defect that has no marks wasn't seen.
-fn typed_tally(known: [Name], units: Count, counts: [DefectCount]) -> Tally {
+fn typed_tally(counted: [Name], units: Count, counts: [DefectCount]) -> Tally {
   var defects = Map<Name, Count>()
   for typed in counts {
     if defects.has(typed.defect) { fail Refusal.counted_twice(typed.defect) }
     defects[typed.defect] = typed.count
   }
 
-  for defect in known {
+  for defect in counted {
     if not defects.has(defect) { defects[defect] = 0 }
   }
 
@@ -73,7 +73,7 @@ fn run(command: Command, this_week: Week) -> Text {
     }
     :tally(week, station, units, counts, options) => {
       storage.update((edit book) => {
-        tally = typed_tally(book.defects, units, counts)
+        tally = typed_tally(book.defects_counted(station, week), units, counts)
         book.record(station, week, tally, this_week, options.correct)
       })
 

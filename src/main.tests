@@ -41,6 +41,14 @@ test "a tally can be repeated, but only changed on purpose" with scenarios {
   })
 }
 
+test "correcting a week doesn't invent a count for a defect that was added since" with scenarios {
+  with_book(() => {
+    output_of("defect chip")
+    output_of("tally 2020-W01 weld 900 burr=40 --correct")
+    expect output_of("sheet") == "week,station,units,burr,dent,chip\n2020-W01,weld,900,40,0,n/a\n"
+  })
+}
+
 test "a slip in a tally is refused" with scenarios {
   with_book(() => {
     expect_refusal(
