@@ -1,3 +1,4 @@
+import random
 import ./helpers { history, jig_book, jig_book_beside, new_book, start, stop, tally }
 import ./station { Count }
 
@@ -156,4 +157,46 @@ test "a move ends when the later station recovers, and not when it stops countin
 test "a station that the defects moved to isn't untouched" {
   expect first_finding(jig_book_beside([10, 10, 10], "paint", 5, [30, 30, 30])).evidence.trend
     is none
+}
+
+// A Poisson count, by Knuth's method.
+fn draw(edit rng: random.Rng, mean: Count) -> Count {
+  var count = 0, product = rng.float()
+  while product > (-F64(mean)).exp() {
+    count += 1
+    product *= rng.float()
+  }
+
+  count
+}
+
+// Runs 200 noisy factories whose stations have had 20 burrs a week on average, and then have these
+// averages. Returns how many got the verdict.
+fn times_in_200(wanted: Verdict, press: Count, weld: [Count], paint: Count) -> Int {
+  var rng = random.new(1), times = 0
+  for _ in 0..200 {
+    var book = new_book()
+    later: List<List<Count>> = [weeks_of(weld.size, press), weld, weeks_of(weld.size, paint)]
+    for at, station in ["press", "weld", "paint"] {
+      tally(edit book, station, 0, (weeks_of(5, 20) + later[at]).map(mean => draw(edit rng, mean)))
+    }
+
+    start(edit book, "jig")
+    if verdict(book) == wanted { times += 1 }
+  }
+
+  times
+}
+
+test "in a noisy factory, what really happened is found at least 9 times in 10" {
+  expect times_in_200(:held, 20, weeks_of(6, 7), 20) >= 180
+  expect times_in_200(:relapsed, 20, [7, 7, 7, 20, 20, 20], 20) >= 180
+  expect times_in_200(:moved_downstream, 20, weeks_of(6, 7), 33) >= 180
+}
+
+test "in a noisy factory, what didn't happen is reported at most 1 time in 20" {
+  expect times_in_200(:held, 20, weeks_of(6, 20), 20) <= 10
+  expect times_in_200(:held, 7, weeks_of(6, 7), 7) <= 10
+  expect times_in_200(:relapsed, 20, weeks_of(20, 7), 20) <= 10
+  expect times_in_200(:moved_downstream, 20, weeks_of(6, 7), 20) <= 10
 }
