@@ -4,6 +4,8 @@
 - **How many units are "required"?** The spec gives no number, so the circle names one for each measure as it starts, and can't change it afterwards.
 - **Does a measure that has become standard overlap a later one?** It's taken to, since it's still in place. So does one that was stopped, if the two shared even one week.
 - **Can a defect change its type as it moves downstream?** Only a rise in the same type at a later station is reported.
+- **What is an untouched station?** One with no measure on the same defect in place since the baseline began. It counts up to the week in which it gets one. Later stations are included, so a fix that cuts their count just as much is reported as not told apart.
+- **Can a fix be ready with no other station to compare with?** Yes, since many defects happen at only one. The agenda says which comparisons it couldn't make.
 
 ## Rules that must always hold
 1. A countermeasure's baseline counts never change once it starts.
@@ -12,3 +14,17 @@
 4. A fix is never offered as a standard if its defects didn't fall, have come back, or seem to have moved downstream.
 5. A relapse is never left off the agenda, even after the fix has become standard.
 6. What we entered is never lost, counted twice or half saved.
+
+## Other rules
+- Weeks run from Monday, and are numbered as in ISO 8601. One that hasn't begun in any time zone is refused.
+- Names ignore case. Stations and defects have to be declared, so that a misspelling can't pass for a week with no defects.
+- A count is from 0 to a trillion, which keeps every sum exact. A unit may have several defects, but a week with no units has none, and is left out of every comparison.
+- Entering the same tally again changes nothing. A different one needs `--correct`, and replaces it.
+- A defect that `tally` leaves out is zero, unless that week's earlier tally didn't count it.
+- In a sheet, a blank is zero, `n/a` is not counted, and a missing column leaves that defect as it was. One bad row, or two rows for a station's week, refuses the whole sheet.
+- A baseline uses fewer weeks if there aren't enough. With none, `start` needs `--baseline-weeks 0`. Such a measure is never judged, and those that overlap it aren't ready until it's stopped.
+- Untouched stations only show a trend if they had 10 of the defect in the baseline, and 10 would be expected since. A rise there never earns a fix credit.
+- A relapse or a move is reported even during the trial, and until the latest weeks show that it's over.
+- An item appears once. One that has both a relapse and a move is under Relapses, and shows both.
+- A stopped measure isn't judged. `unstop` puts it on trial, even if it was standard.
+- A measure can only be canceled while it has no results. It then overlaps nothing, but keeps its name and its baseline.
