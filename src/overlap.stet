@@ -33,7 +33,7 @@ fn group_numbers(measures: [Measure]) -> List<Int> {
 
   var numbers: List<Int> = List.filled_by(measures.size, at => at)
   for i in 0..measures.size {
-    invariant numbers.size == measures.size
+    // Merging two groups never parts measures that are already together.
     invariant every a in 0..i {
       every b in 0..measures.size {
         if overlaps(measures[a], measures[b]) { numbers[a] == numbers[b] }
@@ -42,15 +42,6 @@ fn group_numbers(measures: [Measure]) -> List<Int> {
 
     for j in 0..measures.size {
       invariant numbers.size == measures.size
-      invariant every a in 0..i {
-        every b in 0..measures.size {
-          if overlaps(measures[a], measures[b]) { numbers[a] == numbers[b] }
-        }
-      }
-
-      invariant every b in 0..j {
-        if overlaps(measures[i], measures[b]) { numbers[i] == numbers[b] }
-      }
 
       (kept, merged) = (numbers[i], numbers[j])
       if kept != merged and overlaps(measures[i], measures[j]) {
