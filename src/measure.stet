@@ -1,9 +1,9 @@
 // A countermeasure, and the baseline that's frozen for it.
 import ./name { Name }
-import ./station { Count, Reading, Station }
+import ./station { Count, Reading, Station, max_count }
 import ./week { Week }
 
-pub type Positive = Count where it >= 1
+pub type Positive = Int where 1 <= it <= max_count
 
 // What the circle decides as it starts a measure.
 pub data Plan {

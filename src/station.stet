@@ -3,7 +3,9 @@ import ./name { Name }
 import ./week { Week }
 
 // A trillion is low enough that the counts of all the calendar's weeks add up within an Int.
-pub type Count = Int where 0 <= it <= 1_000_000_000_000
+pub const max_count = 1_000_000_000_000
+
+pub type Count = Int where 0 <= it <= max_count
 
 pub fn read_count(text: Str) -> Count? { Count.of(try text.trim().parse_digits(10)) }
 
