@@ -27,4 +27,4 @@
 - A relapse or a move is reported even during the trial, and until the latest weeks show that it's over.
 - An item appears once. One that has both a relapse and a move is under Relapses, and shows both.
 - A stopped measure isn't judged. `unstop` puts it on trial, even if it was standard.
-- A measure can only be canceled while it has no results. It then overlaps nothing, but keeps its name and its baseline.
+- A measure can only be canceled if it has never had results, even ones that were since erased or corrected. It then overlaps nothing, but keeps its name and its baseline.

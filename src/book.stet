@@ -77,18 +77,31 @@ pub fn Book.record(
     if tally.units == 0 and count > 0 { fail Refusal.defects_without_units }
   }
 
-  edit tallies = @stations[at].tallies
-  if tallies.get(week) is some(earlier) {
+  if @stations[at].tallies.get(week) is some(earlier) {
     if earlier == tally { return }
     if not is_correction { fail Refusal.already_tallied(station, week) }
+    note_withdrawal(edit @measures, @stations[at], week)
   }
 
-  tallies[week] = tally
+  @stations[at].tallies[week] = tally
 }
 
 pub fn Book.erase(edit self, station: Name, week: Week) {
   at = @place_on_line(station)
-  if @stations[at].tallies.swap_remove(week) is none { fail Refusal.not_tallied(station, week) }
+  if not @stations[at].tallies.has(week) { fail Refusal.not_tallied(station, week) }
+  note_withdrawal(edit @measures, @stations[at], week)
+  _ = @stations[at].tallies.swap_remove(week)
+}
+
+// The circle has seen this week's results, so taking them out mustn't let it cancel a measure.
+fn note_withdrawal(edit measures: [Measure], station: Station, week: Week) {
+  for edit measure in measures {
+    if measure.plan.station == station.name
+        and week.index > measure.plan.started.index
+        and station.reading(measure.plan.defect, week) is not none {
+      measure.has_withdrawn_results = true
+    }
+  }
 }
 
 pub fn Book.find_measure(self, name: Name) -> Size {
@@ -129,6 +142,7 @@ pub fn Book.cancel(edit self, name: Name) {
   at = @find_measure(name)
   plan = @measures[at].plan
   if not plan.results(@station(plan.station)).is_empty() { fail Refusal.has_results(name) }
+  if @measures[at].has_withdrawn_results { fail Refusal.had_results(name) }
   @measures[at].status = :canceled
 }
 

@@ -193,6 +193,53 @@ test "a measure that has results can be stopped, but not struck out" with scenar
   })
 }
 
+test "taking a measure's results out doesn't let it be struck out" with scenarios {
+  with_book(() => {
+    for name in ["jig", "training"] {
+      output_of("start 2020-W02 weld burr {name} --units 1000 --weeks 1")
+    }
+
+    output_of("tally 2020-W03 weld 1000 burr=1")
+    write_file("in.csv", "week,station,units,burr\n2020-W03,weld,1000,n/a\n")
+    output_of(
+      each("erase 2020-W03 weld", "tally 2020-W03 weld 0 --correct", "enter in.csv --correct")
+    )
+    expect_refusal(
+      "cancel training",
+      "training had results that were since erased or corrected, so it can only be stopped",
+    )
+    output_of("tally 2020-W03 weld 1000 burr=1 --correct")
+    expect output_of("agenda").contains("To decide: adopt jig + training?\n")
+  })
+}
+
+test "erasing a tally that never counted toward a measure leaves it free to cancel" with scenarios {
+  with_book(() => {
+    output_of("start 2020-W02 weld burr jig --units 10")
+    for (place, units) in [("2020-W02 weld", 9), ("2020-W03 press", 9), ("2020-W03 weld", 0)] {
+      output_of("tally {place} {units}")
+      output_of("erase {place}")
+    }
+
+    expect output_of("cancel jig") == "Canceled jig.\n"
+  })
+}
+
+test "a book from before withdrawals were noted still keeps its measures" with scenarios {
+  with_book(() => {
+    output_of("start 2020-W02 weld burr jig --units 10")
+    output_of("tally 2020-W03 weld 9")
+    older = json.encode(saved_book()).replace(`,"has_withdrawn_results":false`, "")
+    expect not older.contains("withdrawn")
+    write_file("circle.json", older)
+    output_of("erase 2020-W03 weld")
+    expect_refusal(
+      "cancel jig",
+      "jig had results that were since erased or corrected, so it can only be stopped",
+    )
+  })
+}
+
 test "a fix is tried, adopted, and caught when it fades" with scenarios {
   with_book(() => {
     output_of("start 2020-W02 weld burr jig --units 2000 --weeks 1")

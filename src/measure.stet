@@ -41,7 +41,12 @@ pub type Status =
   | stopped(last_week: Week)
   | canceled  // It was entered by mistake, and never ran.
 
-pub data Measure { plan: Plan, baseline: Baseline, status: Status }
+pub data Measure {
+  plan: Plan,
+  baseline: Baseline,
+  status: Status,
+  has_withdrawn_results: Bool = false,  // A tally that counted toward it was erased or replaced.
+}
 
 pub fn Measure.is_in_place(self) -> Bool { @status is :on_trial | :standard }
 

@@ -23,6 +23,7 @@ pub type Refusal =
   | was_canceled(measure: Name)
   | not_stopped(measure: Name)
   | has_results(measure: Name)
+  | had_results(measure: Name)
   | not_in_place(measure: Name)
   | not_ready(measure: Name, section: Text)
 
@@ -51,6 +52,8 @@ pub fn Refusal.message(self) -> Text {
     :was_canceled(measure) => "{measure} was canceled"
     :not_stopped(measure) => "{measure} isn't stopped"
     :has_results(measure) => "{measure} already has results, so it can only be stopped"
+    :had_results(measure) =>
+      "{measure} had results that were since erased or corrected, so it can only be stopped"
     :not_in_place(measure) => "{measure} is no longer in place"
     :not_ready(measure, section) =>
       "{measure} can't be adopted. It's on the agenda under: {section}"

@@ -18,7 +18,7 @@ pub data Station { name: Name, tallies: Map<Week, Tally> = Map() }
 pub data Reading { week: Week, units: Count, defects: Count } where units > 0
 
 // A week says nothing about a defect if no units were made, or if that type wasn't counted.
-fn Station.reading(self, defect: Name, week: Week) -> Reading? {
+pub fn Station.reading(self, defect: Name, week: Week) -> Reading? {
   tally = try @tallies.get(week)
   if tally.units == 0 { return none }
   Reading { week, units: tally.units, defects: try tally.defects.get(defect) }
