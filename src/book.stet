@@ -3,7 +3,7 @@ import json { Json }
 import ./measure { Baseline, Measure, Plan, keeps_baselines }
 import ./name { Name }
 import ./refusal { Refusal }
-import ./station { Count, Station, Tally }
+import ./station { Count, Station, Tally, keeps_tallies, only_adds_tallies, tally_at }
 import ./week { Week }
 
 pub type Book {
@@ -12,6 +12,7 @@ pub type Book {
   pub readonly measures: List<Measure> = [],
 }
   claim every method { keeps_baselines(old @measures, @measures) }
+  claim every method except [record, erase] { keeps_tallies(old @stations, @stations, []) }
 
 pub Book is Json { is_saved = true }
 
@@ -70,6 +71,15 @@ pub fn Book.record(
   this_week: Week,
   is_correction: Bool,
 ) {
+  claim if succeeds {
+    tally_at(@stations, station, week) is some(kept)
+      and kept.units == old tally.units
+      and every defect: Name { kept.defects.get(defect) == (old tally).defects.get(defect) }
+  }
+
+  claim keeps_tallies(old @stations, @stations, [(station, week)])
+  claim is_correction or only_adds_tallies(old @stations, @stations)
+
   check_begun(week, this_week)
   at = @place_on_line(station)
   for defect, count in tally.defects {
@@ -87,6 +97,9 @@ pub fn Book.record(
 }
 
 pub fn Book.erase(edit self, station: Name, week: Week) {
+  claim tally_at(@stations, station, week) is none
+  claim keeps_tallies(old @stations, @stations, [(station, week)])
+
   at = @place_on_line(station)
   if not @stations[at].tallies.has(week) { fail Refusal.not_tallied(station, week) }
   note_withdrawal(edit @measures, @stations[at], week)

@@ -27,6 +27,14 @@ pub type Command =
 
 pub Command is cli.Cli
 
+pub spec fn Command.may_replace_tallies(self) -> Bool {
+  match self {
+    :tally(_, _, _, _, options) | :enter(_, options) => options.correct
+    :erase(_, _) => true
+    else => false
+  }
+}
+
 pub type Names = List<Name> where it.size > 0
 
 pub data InitOptions {

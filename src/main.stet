@@ -12,7 +12,7 @@ import ./name { Name }
 import ./refusal { Refusal }
 import ./report
 import ./sheet
-import ./station { Count, Tally }
+import ./station { Count, Tally, keeps_tallies, only_adds_tallies, tally_at }
 import ./storage
 import ./week { Week }
 
@@ -25,6 +25,11 @@ claim never uses files except [files.read, io.lock, io.save_new, storage.save]
 
 // As on a check sheet, a type of defect that has no marks wasn't seen.
 fn typed_tally(counted: [Name], units: Count, counts: [DefectCount]) -> Tally {
+  claim if succeeds {
+    result.units == units
+      and every typed in counts { result.defects.get(typed.defect) == typed.count }
+  }
+
   var defects = Map<Name, Count>()
   for typed in counts {
     if defects.has(typed.defect) { fail Refusal.counted_twice(typed.defect) }
@@ -58,6 +63,38 @@ fn start_measure(plan: Plan, baseline_weeks: Count, this_week: Week) -> Text {
 
 // Returns what to print.
 fn run(command: Command, this_week: Week) -> Text {
+  // A command keeps every tally that it doesn't name.
+  claim before storage.save(now) {
+    last storage.load returned was and match command {
+      :tally(week, station, _, _, _) | :erase(week, station) =>
+        keeps_tallies(was.stations, now.stations, [(station, week)])
+      :enter(_, _) =>
+        last sheet.enter returned rows and keeps_tallies(was.stations, now.stations, rows.keys())
+      else => keeps_tallies(was.stations, now.stations, [])
+    }
+  }
+
+  // Even one that it names is only replaced on purpose.
+  claim before storage.save(now) {
+    command.may_replace_tallies()
+      or (last storage.load returned was and only_adds_tallies(was.stations, now.stations))
+  }
+
+  // What was typed is saved as it was typed, and isn't added to what was there.
+  claim before storage.save(now) {
+    if command is :tally(week, station, units, counts, _) {
+      tally_at(now.stations, station, week) is some(saved)
+        and saved.units == units
+        and every typed in counts { saved.defects.get(typed.defect) == typed.count }
+    }
+  }
+
+  // A change is saved in one piece, before it's said to be done.
+  claim storage.save.calls.size <= 1
+  claim if succeeds and command is not :init(_, _) | :sheet | :agenda | :show(_) {
+    storage.save returned _
+  }
+
   match command {
     :init(stations, options) => {
       storage.create(Book(stations, options.defect))
@@ -86,7 +123,10 @@ fn run(command: Command, this_week: Week) -> Text {
     :enter(file, options) => {
       text = io.read_text(file.path())
       var rows = 0
-      storage.update((edit book) => rows = sheet.enter(edit book, text, this_week, options.correct))
+      storage.update((edit book) => {
+        rows = sheet.enter(edit book, text, this_week, options.correct).size
+      })
+
       "Entered {rows.with_noun("tally", "tallies")}.\n"
     }
     :sheet => sheet.of_book(storage.load())

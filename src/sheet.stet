@@ -3,7 +3,7 @@ import csv
 import ./book { Book }
 import ./name { Name }
 import ./refusal { Refusal }
-import ./station { Count, Tally, read_count }
+import ./station { Count, Tally, keeps_tallies, only_adds_tallies, read_count, tally_at }
 import ./week { Week }
 
 const leading_columns: List<Text> = ["week", "station", "units"]
@@ -41,6 +41,12 @@ fn defect_columns(book: Book, header: [Text]) -> List<Name> {
 
 // A defect that has no column keeps its earlier count, so a narrow sheet can't erase it.
 fn tally_in(row: [Text], columns: [Name], earlier: read Tally?) -> Tally {
+  claim if succeeds {
+    every defect: Name {
+      columns.has(defect) or result.defects.get(defect) == earlier?.defects.get(defect)
+    }
+  }
+
   var defects = if earlier is some(tally) { copy tally.defects } else { Map<Name, Count>() }
   for at, defect in columns {
     match row[3 + at].trim() {
@@ -53,12 +59,29 @@ fn tally_in(row: [Text], columns: [Name], earlier: read Tally?) -> Tally {
   Tally { units: count_in(row[2]), defects }
 }
 
-// Enters every row, and returns how many there were. After a failure, discard the book.
-pub fn enter(edit book: Book, text: Str, this_week: Week, is_correction: Bool) -> Int {
+// Enters every row, and returns their stations and weeks. After a failure, discard the book.
+pub fn enter(
+  edit book: Book,
+  text: Str,
+  this_week: Week,
+  is_correction: Bool,
+) -> Set<(Name, Week)> {
+  claim if succeeds {
+    keeps_tallies(old book.stations, book.stations, result.keys())
+  }
+
+  claim if succeeds {
+    every row in result { tally_at(book.stations, row.0, row.1) is not none }
+  }
+
+  claim is_correction or only_adds_tallies(old book.stations, book.stations)
+
   var reader = csv.named_reader(text, csv.guess_separator(text))
   columns = defect_columns(book, reader.names) catch refusal { fail BadLine { line: 1, refusal } }
   var entered = Set<(Name, Week)>()
   while reader.next() {
+    invariant keeps_tallies(old book.stations, book.stations, entered.keys())
+
     {
       (week, station) = (week_in(reader.row[0]), name_in(reader.row[1]))
       if not entered.add((station, week)) { fail Refusal.repeated_row(station, week) }
@@ -69,7 +92,7 @@ pub fn enter(edit book: Book, text: Str, this_week: Week, is_correction: Bool) -
     }
   }
 
-  entered.size
+  entered
 }
 
 // Every tally, by week and then in line order, in the form that `enter` reads.

@@ -14,6 +14,29 @@ pub data Tally { units: Count, defects: Map<Name, Count> }
 
 pub data Station { name: Name, tallies: Map<Week, Tally> = Map() }
 
+// What has been entered for a station's week.
+pub spec fn tally_at(line: [Station], name: Name, week: Week) -> Tally? {
+  (try line.first_where(station => station.name == name)).tallies.get(week)
+}
+
+// No tally is added, changed or lost, apart from those that are named.
+pub spec fn keeps_tallies(was: [Station], now: [Station], named: [(Name, Week)]) -> Bool {
+  every name: Name {
+    every week: Week {
+      named.has((name, week)) or identical(tally_at(now, name, week), tally_at(was, name, week))
+    }
+  }
+}
+
+pub spec fn only_adds_tallies(was: [Station], now: [Station]) -> Bool {
+  every name: Name {
+    every week: Week {
+      tally_at(was, name, week) is none
+        or identical(tally_at(now, name, week), tally_at(was, name, week))
+    }
+  }
+}
+
 // One type of defect, at one station, in one week.
 pub data Reading { week: Week, units: Count, defects: Count } where units > 0
 

@@ -26,6 +26,10 @@ pub fn update<E>(change: fn(edit Book) fails E) -> ignorable Book {
   book
 }
 
-fn save(book: Book) { io.save("circle.json", encode(book)) }
+fn save(book: Book) {
+  claim if succeeds { io.save returned _ }
+
+  io.save("circle.json", encode(book))
+}
 
 fn encode(book: Book) -> Text { json.pretty(json.encode(book)) + "\n" }
