@@ -28,7 +28,14 @@ fn Book.place_on_line(self, name: Name) -> Size {
     else fail Refusal.unknown(:station, name, @stations.map(station => station.name))
 }
 
-pub fn Book.station(self, name: Name) -> read Station { @stations[@place_on_line(name)] }
+pub fn Book.station(self, name: Name) -> read Station {
+  claim succeeds == @stations.any(station => station.name == name)
+  claim if succeeds {
+    identical(@stations.first_where(station => station.name == name), result)
+  }
+
+  @stations[@place_on_line(name)]
+}
 
 pub fn Book.stations_after(self, name: Name) -> [Station] { @stations[@place_on_line(name) + 1..] }
 
@@ -124,6 +131,16 @@ pub fn Book.find_measure(self, name: Name) -> Size {
 
 // A measure may ask for no baseline. It can't be judged then, but others still overlap it.
 pub fn Book.start(edit self, plan: Plan, baseline_weeks: Count, this_week: Week) {
+  claim if succeeds {
+    @measures.size == old @measures.size + 1
+      and @measures.last() is some(added)
+      and added.plan == plan
+      and identical(
+        added.baseline,
+        Baseline.freeze(plan, (old self).station(plan.station), old @stations, baseline_weeks),
+      )
+  }
+
   check_begun(plan.started, this_week)
   @check_defect(plan.defect)
   if @measures.any(measure => measure.plan.name == plan.name) {

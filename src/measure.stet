@@ -1,6 +1,6 @@
 // A countermeasure, and the baseline that's frozen for it.
 import ./name { Name }
-import ./station { Count, Reading, Station, max_count }
+import ./station { Count, Reading, Station, is_in_order, max_count }
 import ./week { Week }
 
 pub type Positive = Int where 1 <= it <= max_count
@@ -24,6 +24,27 @@ pub data Baseline {
 // Takes up to `weeks` of the latest readings from before the week in which the measure began.
 pub fn Baseline.freeze(plan: Plan, own: Station, stations: [Station], weeks: Count) -> Baseline {
   claim every reading in result.own { reading.week.index < plan.started.index }
+  claim is_in_order(result.own) and result.own.size <= weeks
+  claim every reading in result.own { own.tallied(plan.defect, reading) }
+
+  // An earlier week is only left out if enough later ones were taken.
+  claim every week: Week {
+    if week.index < plan.started.index and own.counted(plan.defect, week) {
+      (any reading in result.own { reading.week == week })
+        or (result.own.size == weeks
+          and every reading in result.own { week.index < reading.week.index })
+    }
+  }
+
+  claim every station in stations {
+    station.name == plan.station or result.others.has(station.name)
+  }
+
+  claim every name, readings in result.others {
+    any station in stations {
+      station.name == name and readings == station.readings_beside(plan.defect, result.own)
+    }
+  }
 
   earlier = own.readings_before(plan.defect, plan.started)
   latest = earlier.last_items(weeks)
@@ -68,7 +89,11 @@ pub spec fn keeps_baselines(was: [Measure], now: [Measure]) -> Bool {
 
 // The readings that count toward a measure. The week in which it began is left out, since some of
 // that week's units were made without it.
-pub fn Plan.results(self, own: Station) -> List<Reading> { own.readings_after(@defect, @started) }
+pub fn Plan.results(self, own: Station) -> List<Reading> {
+  claim own.has_since(@defect, @started, result)
+
+  own.readings_after(@defect, @started)
+}
 
 pub fn Plan.is_enough(self, units: Int, weeks: Int) -> Bool {
   units >= @required_units and weeks >= @required_weeks

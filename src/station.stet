@@ -40,8 +40,43 @@ pub spec fn only_adds_tallies(was: [Station], now: [Station]) -> Bool {
 // One type of defect, at one station, in one week.
 pub data Reading { week: Week, units: Count, defects: Count } where units > 0
 
+// Whether this week's tally has some units, and a count of the defect.
+pub spec fn Station.counted(self, defect: Name, week: Week) -> Bool {
+  @tallies.get(week) is some(tally) and tally.units > 0 and tally.defects.has(defect)
+}
+
+// Whether the reading has just what was entered for its week.
+pub spec fn Station.tallied(self, defect: Name, reading: Reading) -> Bool {
+  @tallies.get(reading.week) is some(tally)
+    and tally.units == reading.units
+    and tally.defects.get(defect) == reading.defects
+}
+
+// Oldest first, with no week twice.
+pub spec fn is_in_order(readings: [Reading]) -> Bool {
+  every j in 0..readings.size {
+    every i in 0..j { readings[i].week.index < readings[j].week.index }
+  }
+}
+
+// Whether these are all of its counts of the defect since `start`, each once and as it was entered.
+pub spec fn Station.has_since(self, defect: Name, start: Week, readings: [Reading]) -> Bool {
+  is_in_order(readings)
+    and (every reading in readings {
+      reading.week.index > start.index and @tallied(defect, reading)
+    })
+    and every week: Week {
+      if week.index > start.index and @counted(defect, week) {
+        any reading in readings { reading.week == week }
+      }
+    }
+}
+
 // A week says nothing about a defect if no units were made, or if that type wasn't counted.
 pub fn Station.reading(self, defect: Name, week: Week) -> Reading? {
+  claim (result is not none) == @counted(defect, week)
+  claim if result is some(reading) { reading.week == week and @tallied(defect, reading) }
+
   tally = try @tallies.get(week)
   if tally.units == 0 { return none }
   Reading { week, units: tally.units, defects: try tally.defects.get(defect) }
@@ -49,9 +84,17 @@ pub fn Station.reading(self, defect: Name, week: Week) -> Reading? {
 
 // Oldest first, in whatever order they were entered.
 pub fn Station.readings_before(self, defect: Name, end: Week) -> List<Reading> {
-  @tallies.keys()
+  claim is_in_order(result)
+  claim every reading in result { reading.week.index < end.index and @tallied(defect, reading) }
+  claim every week: Week {
+    if week.index < end.index and @counted(defect, week) {
+      any reading in result { reading.week == week }
+    }
+  }
+
+  as_entered = @tallies.keys()
     .filter_map(week => if week.index < end.index { @reading(defect, week) } else { none })
-    .sorted_by(reading => reading.week.index)
+  oldest_first(as_entered)
 }
 
 pub spec fn Station.units_made_after(self, start: Week) -> Int {
@@ -63,13 +106,38 @@ pub spec fn Station.units_made_after(self, start: Week) -> Int {
 // Oldest first, as well.
 pub fn Station.readings_after(self, defect: Name, start: Week) -> List<Reading> {
   claim result.sum(reading => reading.units) <= @units_made_after(start)
+  claim is_in_order(result)
+  claim every reading in result {
+    reading.week.index > start.index and @tallied(defect, reading)
+  }
 
-  @tallies.keys()
+  claim every week: Week {
+    if week.index > start.index and @counted(defect, week) {
+      any reading in result { reading.week == week }
+    }
+  }
+
+  as_entered = @tallies.keys()
     .filter_map(week => if week.index > start.index { @reading(defect, week) } else { none })
-    .sorted_by(reading => reading.week.index)
+  prove as_entered.sum(reading => reading.units) <= @units_made_after(start)
+  oldest_first(as_entered)
+}
+
+fn oldest_first(readings: [Reading]) -> List<Reading> {
+  proved require every j in 0..readings.size {
+    every i in 0..j { readings[i].week != readings[j].week }
+  }
+
+  claim is_in_order(result) and is_permutation(result, readings)
+
+  readings.sorted_by(reading => reading.week.index)
 }
 
 // The readings for the same weeks as another station's.
 pub fn Station.readings_beside(self, defect: Name, others: [Reading]) -> List<Reading> {
+  claim every reading in result { @tallied(defect, reading) }
+  claim result.map(reading => reading.week)
+    == others.map(other => other.week).filter(week => @counted(defect, week))
+
   others.filter_map(other => @reading(defect, other.week))
 }
