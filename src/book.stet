@@ -3,7 +3,9 @@ import json { Json }
 import ./measure { Baseline, Measure, Plan, keeps_baselines }
 import ./name { Name }
 import ./refusal { Refusal }
-import ./station { Count, Station, Tally, keeps_tallies, only_adds_tallies, tally_at }
+import ./station {
+  Count, Station, Tally, keeps_tallies, only_adds_tallies, station_named, tally_at,
+}
 import ./week { Week }
 
 pub type Book {
@@ -13,8 +15,31 @@ pub type Book {
 }
   claim every method { keeps_baselines(old @measures, @measures) }
   claim every method except [record, erase] { keeps_tallies(old @stations, @stations, []) }
+  claim every method { cancels_none_with_results(old self, self) }
 
 pub Book is Json { is_saved = true }
+
+spec fn has_result(line: [Station], plan: Plan, week: Week) -> Bool {
+  week.index > plan.started.index
+    and tally_at(line, plan.station, week) is some(tally)
+    and tally.units > 0
+    and tally.defects.has(plan.defect)
+}
+
+spec fn Book.has_had_results(self, measure: Measure) -> Bool {
+  measure.has_withdrawn_results or any week: Week { has_result(@stations, measure.plan, week) }
+}
+
+// A measure that has had results isn't canceled, and is still known to have had them. So no series
+// of changes cancels it either.
+pub spec fn cancels_none_with_results(was: Book, now: Book) -> Bool {
+  was.measures.size <= now.measures.size and every at, measure in was.measures {
+    if was.has_had_results(measure) {
+      now.has_had_results(now.measures[at])
+        and (measure.status is :canceled or now.measures[at].status is not :canceled)
+    }
+  }
+}
 
 pub fn Book.new(stations: [Name], defects: [Name]) -> Book {
   var book = Book {}
@@ -30,9 +55,7 @@ fn Book.place_on_line(self, name: Name) -> Size {
 
 pub fn Book.station(self, name: Name) -> read Station {
   claim succeeds == @stations.any(station => station.name == name)
-  claim if succeeds {
-    identical(@stations.first_where(station => station.name == name), result)
-  }
+  claim if succeeds { identical(station_named(@stations, name), result) }
 
   @stations[@place_on_line(name)]
 }
@@ -101,6 +124,13 @@ pub fn Book.record(
   }
 
   @stations[at].tallies[week] = tally
+  prove every i, was in old @measures {
+    every other: Week {
+      if has_result(old @stations, was.plan, other) {
+        @measures[i].has_withdrawn_results or has_result(@stations, @measures[i].plan, other)
+      }
+    }
+  }
 }
 
 pub fn Book.erase(edit self, station: Name, week: Week) {
@@ -111,10 +141,27 @@ pub fn Book.erase(edit self, station: Name, week: Week) {
   if not @stations[at].tallies.has(week) { fail Refusal.not_tallied(station, week) }
   note_withdrawal(edit @measures, @stations[at], week)
   _ = @stations[at].tallies.swap_remove(week)
+  prove every i, was in old @measures {
+    every other: Week {
+      if has_result(old @stations, was.plan, other) {
+        @measures[i].has_withdrawn_results or has_result(@stations, @measures[i].plan, other)
+      }
+    }
+  }
 }
 
 // The circle has seen this week's results, so taking them out mustn't let it cancel a measure.
 fn note_withdrawal(edit measures: [Measure], station: Station, week: Week) {
+  claim every at, was in old measures {
+    is_result = was.plan.station == station.name
+      and week.index > was.plan.started.index
+      and station.counted(was.plan.defect, week)
+    identical(measures[at], Measure {
+      ..was,
+      has_withdrawn_results: was.has_withdrawn_results or is_result,
+    })
+  }
+
   for edit measure in measures {
     if measure.plan.station == station.name
         and week.index > measure.plan.started.index

@@ -5,7 +5,7 @@ import io
 import json
 import system
 import ./agenda
-import ./book { Book }
+import ./book { Book, cancels_none_with_results }
 import ./command { Command, DefectCount }
 import ./measure { Plan, keeps_baselines }
 import ./name { Name }
@@ -19,6 +19,10 @@ import ./week { Week }
 // Whatever the command, the book that it saves has every baseline of the book that it loaded.
 claim before storage.save(now) {
   last storage.load returned was and keeps_baselines(was.measures, now.measures)
+}
+
+claim before storage.save(now) {
+  last storage.load returned was and cancels_none_with_results(was, now)
 }
 
 claim never uses files except [files.read, io.lock, io.save_new, storage.save]

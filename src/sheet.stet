@@ -1,6 +1,6 @@
 // Tallies as a CSV sheet. Its columns are week, station, units, and then one for each defect.
 import csv
-import ./book { Book }
+import ./book { Book, cancels_none_with_results }
 import ./name { Name }
 import ./refusal { Refusal }
 import ./station { Count, Tally, keeps_tallies, only_adds_tallies, read_count, tally_at }
@@ -75,12 +75,14 @@ pub fn enter(
   }
 
   claim is_correction or only_adds_tallies(old book.stations, book.stations)
+  claim cancels_none_with_results(old book, book)
 
   var reader = csv.named_reader(text, csv.guess_separator(text))
   columns = defect_columns(book, reader.names) catch refusal { fail BadLine { line: 1, refusal } }
   var entered = Set<(Name, Week)>()
   while reader.next() {
     invariant keeps_tallies(old book.stations, book.stations, entered.keys())
+    invariant cancels_none_with_results(old book, book)
 
     {
       (week, station) = (week_in(reader.row[0]), name_in(reader.row[1]))

@@ -14,9 +14,13 @@ pub data Tally { units: Count, defects: Map<Name, Count> }
 
 pub data Station { name: Name, tallies: Map<Week, Tally> = Map() }
 
+pub spec fn station_named(line: [Station], name: Name) -> Station? {
+  line.first_where(station => station.name == name)
+}
+
 // What has been entered for a station's week.
 pub spec fn tally_at(line: [Station], name: Name, week: Week) -> Tally? {
-  (try line.first_where(station => station.name == name)).tallies.get(week)
+  (try station_named(line, name)).tallies.get(week)
 }
 
 // No tally is added, changed or lost, apart from those that are named.
