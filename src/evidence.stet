@@ -2,8 +2,8 @@
 import ./book { Book }
 import ./downstream { Downstream }
 import ./measure { Measure, Plan }
-import ./rate { Change, Rate }
-import ./station { Reading }
+import ./rate { Change, Rate, rate_of, units_in }
+import ./station { Reading, station_named }
 import ./untouched { Trend }
 import ./week { Week }
 
@@ -11,7 +11,7 @@ import ./week { Week }
 pub data Relapse { since: Week, change: Change }
 
 pub data Evidence {
-  weeks: Size,
+  results: List<Reading>,
   overall: Change,  // From the baseline to all the weeks that count.
   lately: Change,   // From the baseline to the latest of them.
   relapse: Relapse?,
@@ -19,26 +19,53 @@ pub data Evidence {
   downstream: Downstream,
 }
 
+pub spec fn is_whole_trial(plan: Plan, readings: [Reading]) -> Bool {
+  units_in(readings) >= plan.required_units and readings.size >= plan.required_weeks
+}
+
+pub spec fn latest_weeks(plan: Plan, results: [Reading]) -> [Reading] {
+  first = range_list(0, results.size).last_where(at => is_whole_trial(plan, results[at..])) else 0
+  results[first..]
+}
+
+// Whether it sets the station's tallies since the measure began against the frozen baseline.
+pub spec fn Evidence.follows_from(self, book: Book, measure: Measure) -> Bool {
+  plan = measure.plan
+  own = station_named(book.stations, plan.station) else return false
+  before = rate_of(measure.baseline.own)
+  own.has_since(plan.defect, plan.started, @results)
+    and @overall == Change { before, after: rate_of(@results) }
+    and @lately == Change { before, after: rate_of(latest_weeks(plan, @results)) }
+}
+
 pub fn Evidence.gather(book: Book, measure: Measure) -> Evidence {
+  claim succeeds == (station_named(book.stations, measure.plan.station) is not none)
+  claim if succeeds { result.follows_from(book, measure) }
+
   results = measure.plan.results(book.station(measure.plan.station))
   before = Rate.over(measure.baseline.own)
   latest = latest_trial(measure.plan, results)
   lately = Change { before, after: Rate.over(latest) }
   downstream = Downstream.of(book, measure, results, latest)
   Evidence {
-    weeks: results.size,
     overall: Change { before, after: Rate.over(results) },
     lately,
     relapse: find_relapse(results, lately),
     trend: Trend.beside(book, measure, results, downstream.moved_to),
     downstream,
+    results,
   }
 }
 
 // The fewest of the latest weeks that would be a whole trial by themselves, or else all of them.
 fn latest_trial(plan: Plan, results: [Reading]) -> [Reading] {
+  claim result == latest_weeks(plan, results)
+
   var units = 0
   for at, reading in reverse results {
+    invariant units == units_in(results[at..])
+    invariant every later in at..results.size { not is_whole_trial(plan, results[later..]) }
+
     units += reading.units
     if plan.is_enough(units, results.size - at) { return results[at..] }
   }

@@ -23,7 +23,10 @@ fn decide(measure: Measure, evidence: Evidence) -> Verdict {
   if evidence.overall.before.units == 0 { return :no_baseline }
   if evidence.relapse is not none { return :relapsed }
   if not evidence.downstream.moved_to.is_empty() { return :moved_downstream }
-  if not measure.plan.is_enough(evidence.overall.after.units, evidence.weeks) { return :too_early }
+  if not measure.plan.is_enough(evidence.overall.after.units, evidence.results.size) {
+    return :too_early
+  }
+
   if evidence.overall.is_clear_rise() { return :worse }
   if not evidence.overall.is_clear_fall() or not evidence.lately.fell_by_a_quarter() {
     return :no_clear_fall
@@ -53,6 +56,7 @@ pub spec fn is_sound(evidence: Evidence) -> Bool {
 
 pub fn Finding.of(book: Book, measure: Measure) -> Finding {
   claim if succeeds { identical(result.measure, measure) }
+  claim if succeeds { result.evidence.follows_from(book, measure) }
   claim if succeeds and result.verdict is :held {
     has_required_units(book, measure.plan) and is_sound(result.evidence)
   }

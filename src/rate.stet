@@ -2,7 +2,9 @@
 import ./station { Reading }
 
 // Enough for the largest Count in each of the calendar's weeks.
-pub type Total = Int where 0 <= it <= 1_000_000_000_000_000_000
+const max_total = 1_000_000_000_000_000_000
+
+pub type Total = Int where 0 <= it <= max_total
 
 // A score this high comes by chance about once in 100 looks. The usual 1 in 20 would be too lax,
 // since the circle looks again every week.
@@ -10,7 +12,18 @@ const clear_score = 2.33
 
 pub data Rate { defects: Total, units: Total }
 
+pub spec fn units_in(readings: [Reading]) -> Int { readings.sum(reading => reading.units) }
+pub spec fn defects_in(readings: [Reading]) -> Int { readings.sum(reading => reading.defects) }
+
+// A proof's lists have no limit, so this needs a cap. `Rate.over` proves that it loses nothing.
+pub spec fn rate_of(readings: [Reading]) -> Rate {
+  Rate { defects: min(defects_in(readings), max_total), units: min(units_in(readings), max_total) }
+}
+
 pub fn Rate.over(readings: [Reading]) -> Rate {
+  claim result.defects == defects_in(readings) and result.units == units_in(readings)
+  claim result == rate_of(readings)
+
   Rate {
     defects: readings.sum(reading => reading.defects),
     units: readings.sum(reading => reading.units),

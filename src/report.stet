@@ -124,9 +124,9 @@ fn finding_rows(finding: Finding) -> List<List<Text>> {
   }
 
   made = evidence.overall.after.units
-  if not plan.is_enough(made, evidence.weeks) {
+  if not plan.is_enough(made, evidence.results.size) {
     units = "{made.with_commas()} of {plan.required_units.with_commas()} units"
-    rows.push(["Trial", "{units}, and {evidence.weeks} of {plan.required_weeks} weeks"])
+    rows.push(["Trial", "{units}, and {evidence.results.size} of {plan.required_weeks} weeks"])
   }
 
   rows.push(["Verdict", sentence(finding.verdict)])
@@ -135,7 +135,7 @@ fn finding_rows(finding: Finding) -> List<List<Text>> {
 
 fn evidence_rows(evidence: Evidence) -> List<List<Text>> {
   var rows: List<List<Text>> = [["Baseline", rate_text(evidence.overall.before)]]
-  if evidence.weeks == 0 { return rows }
+  if evidence.results.is_empty() { return rows }
 
   if evidence.relapse is some(relapse) {
     baseline = evidence.overall.before
