@@ -40,7 +40,11 @@ pub spec fn Item.reports(self, book: Book, at: Int) -> Bool {
 
 spec fn Item.is_fair(self, book: Book) -> Bool {
   every finding in @findings {
-    (if finding.verdict is :relapsed { @section is :relapsed })
+    finding.evidence.follows_from(book, finding.measure)
+      and (if finding.measure.status is :on_trial | :standard
+          and finding.evidence.relapse is not none {
+            finding.verdict is :relapsed and @section is :relapsed
+          })
       and if @section is :ready and finding.measure.status is :on_trial {
         has_required_units(book, finding.measure.plan) and is_sound(finding.evidence)
       }

@@ -1,4 +1,4 @@
-import ./helpers { jig_book, jig_book_beside, named, start, stop, tally }
+import ./helpers { history, jig_book, jig_book_beside, named, new_book, start, stop, tally }
 import ./measure { Status }
 
 fn sections(book: Book) -> List<Section> { items(book).map(item => item.section) }
@@ -26,6 +26,31 @@ test "a standard is still watched for a relapse" {
   expect sections(book) == [:standard]
   tally(edit book, "weld", 8, [40])
   expect sections(book) == [:relapsed]
+}
+
+test "however slight its gain, a standard that's back at its baseline for a month has relapsed" {
+  var standards = 0
+  for usual in 1..60 {
+    for low in 0..usual {
+      var book = new_book()
+      history(edit book, "weld", usual, [low, low, low])
+      start(edit book, "jig")
+      adopt(edit book, named("jig")) catch :not_ready(_, _) { continue }
+      standards += 1
+      tally(edit book, "weld", 8, [usual, usual, usual, usual])
+      expect sections(book) == [:relapsed]
+    }
+  }
+
+  expect standards > 1000
+}
+
+test "a standard that slips too little to be a clear relapse is no longer said to hold" {
+  var book = jig_book([29, 29, 29])
+  adopt(edit book, named("jig"))
+  tally(edit book, "weld", 8, List.filled(50, 36))
+  expect sections(book) == [:standard]
+  expect items(book)[0].findings[0].verdict == :no_clear_fall
 }
 
 test "measures that overlap wait for each other's units, and are adopted together" {

@@ -2,7 +2,7 @@
 import ./book { Book }
 import ./downstream { Downstream }
 import ./measure { Measure, Plan }
-import ./rate { Change, Rate, rate_of, units_in }
+import ./rate { Change, Rate, defects_in, rate_of, units_in }
 import ./station { Reading, station_named }
 import ./untouched { Trend }
 import ./week { Week }
@@ -28,6 +28,31 @@ pub spec fn latest_weeks(plan: Plan, results: [Reading]) -> [Reading] {
   results[first..]
 }
 
+spec fn is_halfway_back(gain: Change, now: Rate) -> Bool {
+  gain.has_units()
+    and now.units > 0
+    and 2.0 * now.per_unit() >= gain.before.per_unit() + gain.after.per_unit()
+}
+
+// The defects had clearly fallen before this week, and have clearly risen since, at least halfway
+// back to the baseline. Only a whole trial of later weeks can show that that's over.
+spec fn came_back_at(results: [Reading], at: Int, lately: Change) -> Bool {
+  require 0 <= at <= results.size
+
+  (earlier, since) = (rate_of(results[..at]), rate_of(results[at..]))
+  gain = Change { before: lately.before, after: earlier }
+  gain.is_clear_fall()
+    and Change { before: earlier, after: since }.is_clear_rise()
+    and is_halfway_back(gain, since)
+    and (since.units <= lately.after.units
+      or not lately.is_clear_fall()
+      or is_halfway_back(gain, lately.after))
+}
+
+pub spec fn has_come_back(results: [Reading], lately: Change) -> Bool {
+  any at in 0..results.size { came_back_at(results, at, lately) }
+}
+
 // Whether it sets the station's tallies since the measure began against the frozen baseline.
 pub spec fn Evidence.follows_from(self, book: Book, measure: Measure) -> Bool {
   plan = measure.plan
@@ -36,6 +61,7 @@ pub spec fn Evidence.follows_from(self, book: Book, measure: Measure) -> Bool {
   own.has_since(plan.defect, plan.started, @results)
     and @overall == Change { before, after: rate_of(@results) }
     and @lately == Change { before, after: rate_of(latest_weeks(plan, @results)) }
+    and (@relapse is not none) == has_come_back(@results, @lately)
 }
 
 pub fn Evidence.gather(book: Book, measure: Measure) -> Evidence {
@@ -76,11 +102,21 @@ fn latest_trial(plan: Plan, results: [Reading]) -> [Reading] {
 // Tries each week as the one in which the defects came back, and takes the sharpest. An average
 // over all the weeks would let a long good run hide a relapse for months.
 fn find_relapse(results: [Reading], lately: Change) -> Relapse? {
+  claim (result is not none) == has_come_back(results, lately)
+
   (baseline, whole) = (lately.before, Rate.over(results))
   var earlier = Rate.over([]), found = List<Relapse>()
-  for reading in results {
+  for at, reading in results {
+    invariant earlier.units == units_in(results[..at])
+      and earlier.defects == defects_in(results[..at])
+    invariant found.is_empty() == every tried in 0..at { not came_back_at(results, tried, lately) }
+
+    prove earlier == rate_of(results[..at])
+    prove units_in(results) == units_in(results[..at]) + units_in(results[at..])
+    prove defects_in(results) == defects_in(results[..at]) + defects_in(results[at..])
     gain = Change { before: baseline, after: earlier }
     change = Change { before: earlier, after: whole.minus(earlier) }
+    prove change.after == rate_of(results[at..])
     if gain.is_clear_fall() and change.is_clear_rise() and is_half_lost(gain, change.after) {
       began_earlier = change.after.units > lately.after.units
       is_over = began_earlier and lately.is_clear_fall() and not is_half_lost(gain, lately.after)

@@ -57,6 +57,11 @@ pub spec fn is_sound(evidence: Evidence) -> Bool {
 pub fn Finding.of(book: Book, measure: Measure) -> Finding {
   claim if succeeds { identical(result.measure, measure) }
   claim if succeeds { result.evidence.follows_from(book, measure) }
+  claim if succeeds {
+    (result.verdict is :relapsed)
+      == (measure.status is :on_trial | :standard and result.evidence.relapse is not none)
+  }
+
   claim if succeeds and result.verdict is :held {
     has_required_units(book, measure.plan) and is_sound(result.evidence)
   }

@@ -64,12 +64,25 @@ pub fn Change.score(self, trend: F64 = 1.0) -> F64 {
   2.0 * (max(rise, 0.0) - max(fall, 0.0)) / (earlier + later).sqrt()
 }
 
+pub spec fn Change.has_units(self) -> Bool { @before.units > 0 and @after.units > 0 }
+
+pub spec fn Change.is_down_a_quarter(self) -> Bool {
+  (was, now) = (@before.defects * @after.units, @after.defects * @before.units)
+  4 * (was - now) >= was
+}
+
 pub fn Change.fell_by_a_quarter(self) -> Bool {
+  claim result == @is_down_a_quarter()
+
   4 * i128(@after.defects) * i128(@before.units) <= 3 * i128(@before.defects) * i128(@after.units)
 }
 
 // With enough units any fall is beyond chance, so it has to be large enough to matter too.
 pub fn Change.is_clear_fall(self) -> Bool {
+  claim if result {
+    @before.defects > 0 and @has_units() and @is_down_a_quarter()
+  }
+
   @before.defects > 0 and @fell_by_a_quarter() and @score() <= -clear_score
 }
 
@@ -78,4 +91,8 @@ pub fn Change.beats(self, trend: F64) -> Bool {
   @score(trend) <= -clear_score and @after.per_unit() <= 0.75 * trend * @before.per_unit()
 }
 
-pub fn Change.is_clear_rise(self) -> Bool { @score() >= clear_score }
+pub fn Change.is_clear_rise(self) -> Bool {
+  claim if result { @has_units() }
+
+  @score() >= clear_score
+}
