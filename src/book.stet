@@ -4,7 +4,7 @@ import ./measure { Baseline, Measure, Plan, keeps_baselines }
 import ./name { Name }
 import ./refusal { Refusal }
 import ./station {
-  Count, Station, Tally, keeps_tallies, only_adds_tallies, station_named, tally_at,
+  Count, Station, Tally, downstream_of, keeps_tallies, only_adds_tallies, station_named, tally_at,
 }
 import ./week { Week }
 
@@ -60,7 +60,12 @@ pub fn Book.station(self, name: Name) -> read Station {
   @stations[@place_on_line(name)]
 }
 
-pub fn Book.stations_after(self, name: Name) -> [Station] { @stations[@place_on_line(name) + 1..] }
+pub fn Book.stations_after(self, name: Name) -> [Station] {
+  claim succeeds == @stations.any(station => station.name == name)
+  claim if succeeds { identical(result, downstream_of(@stations, name)) }
+
+  @stations[@place_on_line(name) + 1..]
+}
 
 // Correcting an old week mustn't make up a zero for a type that nobody was counting then.
 pub fn Book.defects_counted(self, station: Name, week: Week) -> List<Name> {

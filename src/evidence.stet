@@ -1,6 +1,6 @@
 // What the tallies show about a measure's station and defect since it began.
 import ./book { Book }
-import ./downstream { Downstream }
+import ./downstream { Downstream, moves }
 import ./measure { Measure, Plan }
 import ./rate { Change, Rate, defects_in, rate_of, units_in }
 import ./station { Reading, station_named }
@@ -62,6 +62,10 @@ pub spec fn Evidence.follows_from(self, book: Book, measure: Measure) -> Bool {
     and @overall == Change { before, after: rate_of(@results) }
     and @lately == Change { before, after: rate_of(latest_weeks(plan, @results)) }
     and (@relapse is not none) == has_come_back(@results, @lately)
+    and identical(
+      @downstream.moved_to,
+      moves(book, measure, @results, latest_weeks(plan, @results)),
+    )
 }
 
 pub fn Evidence.gather(book: Book, measure: Measure) -> Evidence {

@@ -75,6 +75,35 @@ test "later weeks are compared with the frozen baseline, and not with corrected 
   expect verdict(book) == :no_clear_fall
 }
 
+type Place = press | weld | paint
+type EarlyWeek = Int where -2 <= it <= 4
+data Correction { place: Place, week: EarlyWeek, units: Count, burrs: Count }
+
+test "no station's tallies from up to the start have any say afterwards" (
+  corrections: List<Correction>,
+) {
+  var book = new_book()
+  history(edit book, "press", 40, [30, 30, 30, 30])
+  history(edit book, "weld", 40, [10, 10, 10, 40])
+  history(edit book, "paint", 5, [30, 30, 30, 30])
+  start(edit book, "jig")
+  was = first_finding(book)
+  expect was.evidence.relapse is not none
+  expect was.evidence.trend is not none and was.evidence.downstream.moved_to.size == 1
+
+  for fix in corrections {
+    tally(
+      edit book,
+      fix.place.name,
+      fix.week,
+      [if fix.units == 0 { 0 } else { fix.burrs }],
+      fix.units,
+    )
+  }
+
+  expect first_finding(book) == was
+}
+
 // The jig takes weld from 40 burrs a week to 10, while press goes from `usual` to `later`.
 fn beside_press(usual: Count, later: Count) -> Book {
   jig_book_beside([10, 10, 10], "press", usual, weeks_of(3, later))

@@ -18,6 +18,11 @@ pub spec fn station_named(line: [Station], name: Name) -> Station? {
   line.first_where(station => station.name == name)
 }
 
+pub spec fn downstream_of(line: [Station], name: Name) -> [Station] {
+  at = line.find_where(station => station.name == name) else return []
+  line[at + 1..]
+}
+
 // What has been entered for a station's week.
 pub spec fn tally_at(line: [Station], name: Name, week: Week) -> Tally? {
   (try station_named(line, name)).tallies.get(week)
@@ -137,11 +142,17 @@ fn oldest_first(readings: [Reading]) -> List<Reading> {
   readings.sorted_by(reading => reading.week.index)
 }
 
+pub spec fn Station.tallied_beside(self, defect: Name, others: [Reading]) -> [Reading] {
+  others.filter_map(other => {
+    tally = try @tallies.get(other.week)
+    defects = try tally.defects.get(defect)
+    if tally.units > 0 { Reading { week: other.week, units: tally.units, defects } } else { none }
+  })
+}
+
 // The readings for the same weeks as another station's.
 pub fn Station.readings_beside(self, defect: Name, others: [Reading]) -> List<Reading> {
-  claim every reading in result { @tallied(defect, reading) }
-  claim result.map(reading => reading.week)
-    == others.map(other => other.week).filter(week => @counted(defect, week))
+  claim result == @tallied_beside(defect, others)
 
   others.filter_map(other => @reading(defect, other.week))
 }
