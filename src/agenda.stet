@@ -1,6 +1,8 @@
 // Sorts the measures into the meeting's items, and lets the circle adopt those that are ready.
 import ./book { Book }
-import ./finding { Finding, has_required_units, is_sound }
+import ./evidence { Evidence }
+import ./finding { Finding, has_required_units, supports }
+import ./measure { Measure }
 import ./name { Name }
 import ./overlap { ran_together }
 import ./refusal { Refusal }
@@ -22,6 +24,16 @@ pub data Item { section: Section, findings: List<Finding> }
 
 // Bad news about any of a group's measures comes first, and good news has to be about all of them.
 fn section_for(findings: [Finding]) -> Section {
+  claim (result is :ready)
+    == ((any finding in findings { finding.measure.status is :on_trial })
+      and every finding in findings {
+        if finding.measure.status is :on_trial {
+          finding.verdict is :held
+        } else {
+          finding.verdict is not :relapsed | :moved_downstream
+        }
+      })
+
   if findings.any(finding => finding.verdict is :relapsed) { return :relapsed }
   if findings.any(finding => finding.verdict is :moved_downstream) { return :moved }
   if not findings.any(finding => finding.measure.is_in_place()) { return :closed }
@@ -38,15 +50,21 @@ pub spec fn Item.reports(self, book: Book, at: Int) -> Bool {
   any finding in @findings { identical(finding.measure, book.measures[at]) }
 }
 
+spec fn shows_bad_news(section: Section, finding: Finding) -> Bool {
+  if finding.measure.status is not :on_trial | :standard { return true }
+  if finding.evidence.relapse is not none {
+    return finding.verdict is :relapsed and section is :relapsed
+  }
+
+  finding.evidence.downstream.moved_to.is_empty() or section is :relapsed | :moved
+}
+
 spec fn Item.is_fair(self, book: Book) -> Bool {
   every finding in @findings {
     finding.evidence.follows_from(book, finding.measure)
-      and (if finding.measure.status is :on_trial | :standard
-          and finding.evidence.relapse is not none {
-            finding.verdict is :relapsed and @section is :relapsed
-          })
+      and shows_bad_news(@section, finding)
       and if @section is :ready and finding.measure.status is :on_trial {
-        has_required_units(book, finding.measure.plan) and is_sound(finding.evidence)
+        supports(finding.evidence, book, finding.measure)
       }
   }
 }
@@ -96,11 +114,41 @@ fn group_with(book: Book, name: Name) -> List<Size> {
 
 pub fn item_with(book: Book, name: Name) -> Item { Item.of(book, group_with(book, name)) }
 
+spec fn is_supported(book: Book, measure: Measure) -> Bool {
+  any evidence: Evidence { supports(evidence, book, measure) }
+}
+
+// A measure only becomes standard from a trial that the tallies support, and along with each
+// measure on trial that overlaps it.
+pub spec fn adopts_fairly(was: Book, now: Book) -> Bool {
+  was.measures.size <= now.measures.size and every at, measure in now.measures {
+    if measure.status is :standard and was.measures.get(at)?.status != :standard {
+      was.measures.get(at) is some(tried)
+        and tried.status is :on_trial
+        and is_supported(was, tried)
+        and every k, other in was.measures {
+          if other.status is :on_trial and ran_together(tried, other) {
+            now.measures[k].status is :standard
+          }
+        }
+    }
+  }
+}
+
 // Makes a measure standard, along with those on trial that it can't be told apart from.
 pub fn adopt(edit book: Book, name: Name) {
   // Nothing becomes standard before its required units have been made.
   claim every at, was in old book.measures {
     book.measures[at].status == was.status or has_required_units(old book, was.plan)
+  }
+
+  claim adopts_fairly(old book, book)
+  claim every at, was in old book.measures {
+    book.measures[at].status == was.status or book.measures[at].status is :standard
+  }
+
+  claim if succeeds {
+    any measure in book.measures { measure.plan.name == name and measure.status is :standard }
   }
 
   if not book.measures[book.find_measure(name)].is_in_place() { fail Refusal.not_in_place(name) }

@@ -73,6 +73,14 @@ test "a stopped measure stays in the item, but isn't adopted" {
   expect statuses(book) is [:standard, :stopped(_)]
 }
 
+test "adopting a fix leaves an unrelated one on trial, though that's ready too" {
+  var book = jig_book_beside([10, 10, 10], "press", 40, [10, 10, 10])
+  start(edit book, "die", station: "press")
+  expect sections(book) == [:ready, :ready]
+  adopt(edit book, named("jig"))
+  expect statuses(book) == [:standard, :on_trial]
+}
+
 test "a later measure can't ride on a standard's gain" {
   var book = jig_book(List.filled(9, 10))
   adopt(edit book, named("jig"))

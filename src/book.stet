@@ -230,6 +230,11 @@ pub fn Book.cancel(edit self, name: Name) {
 
 // Only the agenda knows which measures are ready, so package.stet lets nothing else call this.
 pub fn Book.make_standard(edit self, positions: [Size]) {
+  claim @measures.size == old @measures.size and every at, was in old @measures {
+    @measures[at].status
+      == if was.status is :on_trial and positions.has(at) { :standard } else { was.status }
+  }
+
   for at, edit measure in @measures {
     if measure.status is :on_trial and positions.has(at) { measure.status = :standard }
   }

@@ -1,6 +1,6 @@
 // The verdict on one measure, before any that overlap it are considered.
 import ./book { Book }
-import ./evidence { Evidence }
+import ./evidence { Evidence, is_whole_trial }
 import ./measure { Measure, Plan }
 
 pub type Verdict =
@@ -50,8 +50,24 @@ pub spec fn has_required_units(book: Book, plan: Plan) -> Bool {
 pub spec fn is_sound(evidence: Evidence) -> Bool {
   (was, now) = (evidence.overall.before, evidence.overall.after)
   now.defects * was.units < was.defects * now.units
+    and evidence.overall.is_down_a_quarter()
+    and evidence.lately.is_down_a_quarter()
     and evidence.relapse is none
     and evidence.downstream.moved_to.is_empty()
+}
+
+// What the book's own tallies have to show before a measure is offered or adopted.
+pub spec fn supports(evidence: Evidence, book: Book, measure: Measure) -> Bool {
+  evidence.follows_from(book, measure)
+    and has_required_units(book, measure.plan)
+    and is_whole_trial(measure.plan, evidence.results)
+    and is_sound(evidence)
+}
+
+spec fn beats_any_trend(evidence: Evidence) -> Bool {
+  trend = evidence.trend else return true
+  not (trend.factor < 1.0)
+    or (evidence.overall.has_units() and evidence.overall.beats(trend.factor))
 }
 
 pub fn Finding.of(book: Book, measure: Measure) -> Finding {
@@ -62,8 +78,18 @@ pub fn Finding.of(book: Book, measure: Measure) -> Finding {
       == (measure.status is :on_trial | :standard and result.evidence.relapse is not none)
   }
 
-  claim if succeeds and result.verdict is :held {
-    has_required_units(book, measure.plan) and is_sound(result.evidence)
+  claim if succeeds
+      and measure.status is :on_trial | :standard
+      and result.verdict is not :relapsed {
+    (result.verdict is :moved_downstream) == (result.evidence.downstream.moved_to.size > 0)
+  }
+
+  claim if succeeds {
+    (result.verdict is :held)
+      == (measure.status is :on_trial | :standard
+        and supports(result.evidence, book, measure)
+        and result.evidence.overall.is_clear_fall()
+        and beats_any_trend(result.evidence))
   }
 
   evidence = Evidence.gather(book, measure)

@@ -25,6 +25,10 @@ claim before storage.save(now) {
   last storage.load returned was and cancels_none_with_results(was, now)
 }
 
+claim before storage.save(now) {
+  last storage.load returned was and agenda.adopts_fairly(was, now)
+}
+
 claim never uses files except [files.read, io.lock, io.save_new, storage.save]
 
 // As on a check sheet, a type of defect that has no marks wasn't seen.
@@ -90,6 +94,17 @@ fn run(command: Command, this_week: Week) -> Text {
       tally_at(now.stations, station, week) is some(saved)
         and saved.units == units
         and every typed in counts { saved.defects.get(typed.defect) == typed.count }
+    }
+  }
+
+  // A measure is watched until the circle stops or cancels that very one.
+  claim before storage.save(now) {
+    last storage.load returned was and every at, measure in was.measures {
+      now.measures.get(at) is some(kept)
+        and (kept.status == measure.status
+          or kept.status is :standard
+          or (command is :stop(_, name) | :unstop(name) | :cancel(name)
+            and name == measure.plan.name))
     }
   }
 
