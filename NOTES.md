@@ -21,6 +21,7 @@
 - A count is from 0 to a trillion, which keeps every sum exact. A unit may have several defects, but a week with no units has none, and is left out of every comparison.
 - Entering the same tally again changes nothing. A different one needs `--correct`, and replaces it.
 - A defect that `tally` leaves out is zero, unless that week's earlier tally didn't count it.
+- A sheet's cells are separated by whichever comes first of a comma, a semicolon, a tab and a bar.
 - In a sheet, a blank is zero, `n/a` is not counted, and a missing column leaves that defect as it was. One bad row, or two rows for a station's week, refuses the whole sheet.
 - A baseline uses fewer weeks if there aren't enough. With none, `start` needs `--baseline-weeks 0`. Such a measure is never judged, and those that overlap it aren't ready until it's stopped.
 - Untouched stations only show a trend if they had 10 of the defect in the baseline, and 10 would be expected since. A rise there never earns a fix credit.

@@ -116,6 +116,9 @@ test "a sheet with one bad line enters nothing" with scenarios {
       ("{good}2020-W03,weld,,1", "line 3: '' isn't a whole number from 0 to a trillion"),
       ("{good}3,weld,9,1", "line 3: '3' isn't a week, such as 2025-W09 or 2025-02-26"),
       ("{good}2200-W03,weld,9,1", "line 3: 2200-W03 hasn't begun yet"),
+      ("{good}2020-W03,weld,9", "line 3: the header has 4 cells, but this row has 3"),
+      ("{good}2020-W03,weld,1,200,1", "line 3: the header has 4 cells, but this row has 5"),
+      ("week,station,units,burr,burr", "line 1: burr is counted twice"),
       ("week,station,units,burr,Burr", "line 1: burr is counted twice"),
       ("", "line 1: the first three columns must be week, station and units"),
     ] {

@@ -16,6 +16,7 @@ pub type Refusal =
   | already_tallied(station: Name, week: Week)
   | not_tallied(station: Name, week: Week)
   | bad_header
+  | wrong_width(cells: Size, columns: Size)
   | bad_cell(cell: Text, expected: Text)
   | repeated_row(station: Name, week: Week)
   | no_baseline(Plan)
@@ -43,6 +44,7 @@ pub fn Refusal.message(self) -> Text {
       "{station} already has a different tally for {week}. To replace it, add --correct"
     :not_tallied(station, week) => "{station} has no tally for {week}"
     :bad_header => "the first three columns must be week, station and units"
+    :wrong_width(cells, columns) => "the header has {columns} cells, but this row has {cells}"
     :bad_cell(cell, expected) => "'{cell}' isn't {expected}"
     :repeated_row(station, week) => "{station} has two rows for {week}"
     :no_baseline(plan) =>

@@ -8,6 +8,7 @@ import ./week { Week }
 
 const leading_columns: List<Text> = ["week", "station", "units"]
 const not_counted = "n/a"
+const separators = ascii_set(",;\t|")
 
 pub data BadLine { line: Int, refusal: Refusal }
 
@@ -21,6 +22,11 @@ fn count_in(cell: Str) -> Count {
 
 fn week_in(cell: Str) -> Week {
   Week.read(cell.trim()) else fail Refusal.bad_cell(cell, "a week, such as 2025-W09 or 2025-02-26")
+}
+
+// The one after "week". A guess from the whole sheet could be misled by those inside names.
+fn separator_in(text: Str) -> csv.Separator {
+  if text.find_in(separators) is some(at) { text[at] } else { ',' }
 }
 
 fn defect_columns(book: Book, header: [Text]) -> List<Name> {
@@ -77,14 +83,17 @@ pub fn enter(
   claim is_correction or only_adds_tallies(old book.stations, book.stations)
   claim cancels_none_with_results(old book, book)
 
-  var reader = csv.named_reader(text, csv.guess_separator(text))
-  columns = defect_columns(book, reader.names) catch refusal { fail BadLine { line: 1, refusal } }
+  // Columns go by position, since a defect may have the same name as a leading column.
+  var reader = csv.reader(text, separator_in(text))
+  header: List<Text> = if reader.next() { reader.row } else { [] }
+  columns = defect_columns(book, header) catch refusal { fail BadLine { line: 1, refusal } }
   var entered = Set<(Name, Week)>()
   while reader.next() {
     invariant keeps_tallies(old book.stations, book.stations, entered.keys())
     invariant cancels_none_with_results(old book, book)
 
     {
+      if reader.row.size != header.size { fail Refusal.wrong_width(reader.row.size, header.size) }
       (week, station) = (week_in(reader.row[0]), name_in(reader.row[1]))
       if not entered.add((station, week)) { fail Refusal.repeated_row(station, week) }
       tally = tally_in(reader.row, columns, book.station(station).tallies.get(week))
