@@ -2,6 +2,7 @@
 import server/scenarios {
   CommandResult, check_all_or_nothing, check_concurrent, read_file, run_command, write_file,
 }
+import ./model { Circle, Step }
 
 // Runs a command that has to succeed, and returns what it printed.
 fn output_of(command: Str) -> ignorable Text {
@@ -258,6 +259,45 @@ test "a fix is tried, adopted, and caught when it fades" with scenarios {
     expect printed.contains("RELAPSES\n* jig: burr at weld\n")
     expect printed.contains("From 2020-W05  38.0 per 1,000 (38 in 1,000), down 5%\n")
   })
+}
+
+// Two fixes that overlap and are ready, so that a few more steps can reach every rule.
+const opening: List<Step> = [
+  :tally(:press, 1, :bad, false),
+  :tally(:weld, 1, :clean, false),
+  :start(:jig, :press, 2, false),
+  :start(:die, :press, 2, false),
+  :tally(:press, 3, :clean, false),
+]
+
+fn expect_like_model(steps: [Step]) {
+  scenarios.run(main, autostart: false, () => {
+    output_of("init press weld -d burr")
+    var circle = Circle(), printed = ""
+    for step in opening + steps {
+      is_accepted = circle.apply(step, printed)
+      expect run_command(step.command()).exit_code == if is_accepted { 0 } else { 1 }
+      expect output_of("sheet") == circle.sheet()
+      printed = output_of("agenda")
+      circle.expect_fair(printed)
+    }
+  })
+}
+
+type Steps = List<Step> where it.size <= 30
+
+test "any series of commands keeps the rules" (steps: Steps) with scenarios {
+  expect_like_model(steps)
+}
+
+test "the rules are kept through a relapse, a move, and a try at sole credit" with scenarios {
+  stories: List<List<Step>> = [
+    [:adopt(:jig), :tally(:press, 4, :bad, false), :stop(:die, 4), :stop(:jig, 4), :unstop(:die)],
+    [:tally(:weld, 3, :bad, false), :adopt(:jig), :erase(:weld, 1), :adopt(:jig)],
+    [:erase(:press, 3), :cancel(:die), :tally(:press, 3, :clean, false), :adopt(:jig)],
+  ]
+
+  expect_like_model(stories[each(0..3)])
 }
 
 test "a book is never replaced, even a damaged one" with scenarios {
