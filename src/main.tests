@@ -198,12 +198,7 @@ test "a measure that has results can be stopped, but not struck out" with scenar
 }
 
 test "taking a measure's results out doesn't let it be struck out" with scenarios {
-  with_book(() => {
-    for name in ["jig", "training"] {
-      output_of("start 2020-W02 weld burr {name} --units 1000 --weeks 1")
-    }
-
-    output_of("tally 2020-W03 weld 1000 burr=1")
+  with_two_ready_fixes(() => {
     write_file("in.csv", "week,station,units,burr\n2020-W03,weld,1000,n/a\n")
     output_of(
       each("erase 2020-W03 weld", "tally 2020-W03 weld 0 --correct", "enter in.csv --correct")
@@ -332,4 +327,47 @@ test "two commands at once act as if one ran after the other" (first: Change, se
 
 test "whatever fails, the book is the old one or the new one" with scenarios {
   with_book(() => check_all_or_nothing(each(Change.tally, Change.enter).command))
+}
+
+test "whatever fails, a new book is whole or absent" with scenarios {
+  scenarios.run(main, autostart: false, () => check_all_or_nothing("init weld -d burr"))
+}
+
+test "of two books begun at once, one is kept whole" with scenarios {
+  scenarios.run(main, autostart: false, () => check_concurrent("init weld", "init press"))
+}
+
+test "a measure isn't canceled just as its first result comes in" with scenarios {
+  with_book(() => {
+    output_of("start 2020-W02 weld burr jig --units 10")
+    check_concurrent("cancel jig", "tally 2020-W03 weld 1000")
+  })
+}
+
+fn with_two_ready_fixes(scene: fn()) {
+  with_book(() => {
+    for name in ["jig", "training"] {
+      output_of("start 2020-W02 weld burr {name} --units 1000 --weeks 1")
+    }
+
+    output_of("tally 2020-W03 weld 1000 burr=1")
+    scene()
+  })
+}
+
+test "a fix isn't adopted just as its evidence changes" with scenarios {
+  with_two_ready_fixes(() => {
+    check_concurrent(
+      "adopt jig",
+      each(
+        "tally 2020-W04 weld 1000 burr=40",
+        "erase 2020-W03 weld",
+        "start 2020-W03 weld burr oil --units 9",
+      ),
+    )
+  })
+}
+
+test "whatever fails, fixes that overlap are both adopted or neither is" with scenarios {
+  with_two_ready_fixes(() => check_all_or_nothing("adopt jig"))
 }

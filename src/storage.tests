@@ -1,0 +1,34 @@
+import ./measure { Plan, Positive }
+import ./name { Name }
+import ./station { Count, Tally }
+import ./week { Week }
+
+data Entry { typed_name: Text, week: Week, units: Positive, count: Count, is_stopped: Bool }
+
+// The book is built from typed names, since the program refuses any other.
+test "a book reads back as it was saved, whatever its names, weeks and counts" (
+  entries: List<Entry>,
+) {
+  last_week = Week.read("9999-W52") else panic("it's a week")
+  var book = Book([], [])
+  for entry in entries {
+    name = Name.read(entry.typed_name) else continue
+    book.add_station(name) catch :taken(_, _) { continue }
+    book.add_defect(name)
+    tally = Tally { units: entry.units, defects: Map.of_pairs([(name, entry.count)]) }
+    book.record(name, entry.week, tally, last_week, false)
+    plan = Plan {
+      name,
+      station: name,
+      defect: name,
+      started: last_week,
+      required_units: entry.units,
+      required_weeks: 3,
+    }
+
+    book.start(plan, 4, last_week) catch :no_baseline(_) { continue }
+    if entry.is_stopped { book.stop(name, last_week, last_week) }
+  }
+
+  expect json.decode_saved<Book>(encode(book)) == book
+}
