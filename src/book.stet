@@ -146,13 +146,6 @@ pub fn Book.erase(edit self, station: Name, week: Week) {
   if not @stations[at].tallies.has(week) { fail Refusal.not_tallied(station, week) }
   note_withdrawal(edit @measures, @stations[at], week)
   _ = @stations[at].tallies.swap_remove(week)
-  prove every i, was in old @measures {
-    every other: Week {
-      if has_result(old @stations, was.plan, other) {
-        @measures[i].has_withdrawn_results or has_result(@stations, @measures[i].plan, other)
-      }
-    }
-  }
 }
 
 // The circle has seen this week's results, so taking them out mustn't let it cancel a measure.

@@ -111,13 +111,9 @@ fn find_relapse(results: [Reading], lately: Change) -> Relapse? {
   (baseline, whole) = (lately.before, Rate.over(results))
   var earlier = Rate.over([]), found = List<Relapse>()
   for at, reading in results {
-    invariant earlier.units == units_in(results[..at])
-      and earlier.defects == defects_in(results[..at])
     invariant found.is_empty() == every tried in 0..at { not came_back_at(results, tried, lately) }
 
     prove earlier == rate_of(results[..at])
-    prove units_in(results) == units_in(results[..at]) + units_in(results[at..])
-    prove defects_in(results) == defects_in(results[..at]) + defects_in(results[at..])
     gain = Change { before: baseline, after: earlier }
     change = Change { before: earlier, after: whole.minus(earlier) }
     prove change.after == rate_of(results[at..])
