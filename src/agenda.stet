@@ -70,6 +70,7 @@ spec fn Item.is_fair(self, book: Book) -> Bool {
 }
 
 fn Item.of(book: Book, group: [Size]) -> Item {
+  claim if every measure in book.measures { book.has_station(measure.plan.station) } { succeeds }
   claim if succeeds {
     result.is_fair(book) and result.findings.size == group.size and every k in 0..group.size {
       identical(result.findings[k].measure, book.measures[group[k]])
@@ -81,6 +82,9 @@ fn Item.of(book: Book, group: [Size]) -> Item {
 }
 
 pub fn items(book: Book) -> List<Item> {
+  // Only a book that was edited by hand can have a measure at an unknown station.
+  claim if every measure in book.measures { book.has_station(measure.plan.station) } { succeeds }
+
   // No measure is left out.
   claim if succeeds {
     every at in 0..book.measures.size {

@@ -19,6 +19,10 @@ pub type Book {
 
 pub Book is Json { is_saved = true }
 
+pub spec fn Book.has_station(self, name: Name) -> Bool {
+  any station in @stations { station.name == name }
+}
+
 spec fn has_result(line: [Station], plan: Plan, week: Week) -> Bool {
   week.index > plan.started.index
     and tally_at(line, plan.station, week) is some(tally)
@@ -54,14 +58,14 @@ fn Book.place_on_line(self, name: Name) -> Size {
 }
 
 pub fn Book.station(self, name: Name) -> read Station {
-  claim succeeds == @stations.any(station => station.name == name)
+  claim succeeds == @has_station(name)
   claim if succeeds { identical(station_named(@stations, name), result) }
 
   @stations[@place_on_line(name)]
 }
 
 pub fn Book.stations_after(self, name: Name) -> [Station] {
-  claim succeeds == @stations.any(station => station.name == name)
+  claim succeeds == @has_station(name)
   claim if succeeds { identical(result, downstream_of(@stations, name)) }
 
   @stations[@place_on_line(name) + 1..]

@@ -69,7 +69,7 @@ pub spec fn Evidence.follows_from(self, book: Book, measure: Measure) -> Bool {
 }
 
 pub fn Evidence.gather(book: Book, measure: Measure) -> Evidence {
-  claim succeeds == (station_named(book.stations, measure.plan.station) is not none)
+  claim succeeds == book.has_station(measure.plan.station)
   claim if succeeds { result.follows_from(book, measure) }
 
   results = measure.plan.results(book.station(measure.plan.station))

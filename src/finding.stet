@@ -71,6 +71,7 @@ spec fn beats_any_trend(evidence: Evidence) -> Bool {
 }
 
 pub fn Finding.of(book: Book, measure: Measure) -> Finding {
+  claim succeeds == book.has_station(measure.plan.station)
   claim if succeeds { identical(result.measure, measure) }
   claim if succeeds { result.evidence.follows_from(book, measure) }
   claim if succeeds {

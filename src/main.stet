@@ -97,6 +97,20 @@ fn run(command: Command, this_week: Week) -> Text {
     }
   }
 
+  // A measure is held to the units and weeks that the circle asked for.
+  claim before storage.save(now) {
+    if command is :start(started, station, defect, name, options) {
+      now.measures.last()?.plan == Plan {
+        name,
+        station,
+        defect,
+        started,
+        required_units: options.units,
+        required_weeks: options.weeks,
+      }
+    }
+  }
+
   // A measure is watched until the circle stops or cancels that very one.
   claim before storage.save(now) {
     last storage.load returned was and every at, measure in was.measures {

@@ -129,6 +129,15 @@ test "a sheet with one bad line enters nothing" with scenarios {
   })
 }
 
+test "a sheet that breaks off inside a cell enters nothing" with scenarios {
+  with_book(() => {
+    saved = read_file("circle.json")
+    write_file("in.csv", "week,station,units,burr\n2020-W02,weld,9,1\n2020-W03,\"we")
+    expect run_command("enter in.csv").exit_code == 1
+    expect read_file("circle.json") == saved
+  })
+}
+
 test "a damaged sheet is entered or refused, with no panic" (position: u8, byte: u8?) {
   var input = copy "week,station,units,burr\n2020-W02,\"weld\",9,1\n2020-01-15,weld,0,n/a\n".bytes
   at = Int(position) % input.size

@@ -41,6 +41,8 @@ pub fn Rate.minus(self, part: Rate) -> Rate {
 pub fn Rate.per_unit(self) -> F64 {
   require @units > 0
 
+  claim identical(result, F64(@defects) / F64(@units))
+
   F64(@defects) / F64(@units)
 }
 

@@ -66,6 +66,19 @@ test "a measure is shown with its frozen weeks, and with those that overlap it" 
     """)
 }
 
+test "a measure with no baseline is on the agenda, with no rates and no success" {
+  var book = new_book()
+  tally(edit book, "weld", 5, [0, 0, 0])
+  start(edit book, "jig", baseline_weeks: 0)
+  expect of_agenda(book).ends_with("""
+    NOT JUDGED YET
+    * jig: burr at weld
+      jig began in 1970-W05, and is on trial.
+        Verdict  There's no baseline to compare with.
+
+    """)
+}
+
 test "a rate in parts per million isn't rounded away" {
   expect per_thousand(Rate { defects: 34, units: 10_000_000 }) == "0.0034"
   expect per_thousand(Rate { defects: 0, units: 1 }) == "0.0"
