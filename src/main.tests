@@ -65,6 +65,21 @@ test "a slip in a tally is refused" with scenarios {
   })
 }
 
+// The simulated clock starts in 2027-W09.
+test "this week's units can be entered, but not next week's" with scenarios {
+  with_book(() => {
+    output_of("tally 2027-W09 weld 9")
+    output_of("start 2027-W09 weld burr jig --units 9")
+    for command in [
+      "tally 2027-W10 weld 9",
+      "start 2027-W10 weld burr oil --units 9",
+      "stop 2027-W10 jig",
+    ] {
+      expect_refusal(command, "2027-W10 hasn't begun yet")
+    }
+  })
+}
+
 test "stations and defects can be added later, once each" with scenarios {
   with_book(() => {
     output_of("station pack")

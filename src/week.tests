@@ -16,4 +16,10 @@ test "a week that doesn't exist is refused" {
   expect reread(each("", "9", "25-W09", "2025-W", "2025-W00", "2025-W53", "0000-01-02")) is none
 }
 
+test "a week begins at Monday's first midnight, 14 hours ahead of UTC" {
+  monday = Moment.epoch() + 96h
+  expect "{Week.latest_begun(monday - 14h - 1s)}" == "1970-W01"
+  expect "{Week.latest_begun(monday - 14h)}" == "1970-W02"
+}
+
 test "every week reads back as itself" (week: Week) { expect Week.read("{week}") == week }
