@@ -3,6 +3,9 @@
 ## Open questions
 - **How many units are "required"?** The spec gives no number, so the circle names one for each measure as it starts, and can't change it afterwards.
 - **Does a measure that has become standard overlap a later one?** It's taken to, since it's still in place. So does one that was stopped, if the two shared even one week.
+- **May a stop be dated before results that are already in?** It may, since the circle often records things late. But if a measure is said to have stopped before another began, they no longer overlap, and the other is offered alone. The circle's word is taken for the dates.
+- **Can a measure be canceled if its only result was entered by mistake?** No, since that looks just like erasing a result to give another measure sole credit. It can be stopped.
+- **Has a standard relapsed if it slips by less than chance could explain?** No. A fall from 40 to 29 in 1,000 for three weeks, followed by a year at 36, stays under Standards under watch, with the verdict that there's no clear, lasting fall.
 - **Can a defect change its type as it moves downstream?** Only a rise in the same type at a later station is reported.
 - **What is an untouched station?** One with no measure on the same defect in place since the baseline began. It counts up to the week in which it gets one. Later stations are included, so a fix that cuts their count just as much is reported as not told apart.
 - **Can a fix be ready with no other station to compare with?** Yes, since many defects happen at only one. The agenda says which comparisons it couldn't make.
