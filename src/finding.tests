@@ -183,6 +183,18 @@ test "a move ends when the later station recovers, and not when it stops countin
   expect verdict(jig_book_beside(weeks_of(6, 10), "paint", 5, [30, 30, 30])) == :moved_downstream
 }
 
+test "a move isn't ended by five clean units at the later station" {
+  var book = jig_book_beside(weeks_of(6, 10), "paint", 5, [35, 35, 35])
+  tally(edit book, "paint", 10, [0], units: 5)
+  expect verdict(book) == :moved_downstream
+}
+
+test "a move that began late isn't ended by the later station's silence" {
+  at_paint = weeks_of(20, 5) + weeks_of(3, 35)
+  expect verdict(jig_book_beside(weeks_of(each(23, 26), 10), "paint", 5, at_paint))
+    == :moved_downstream
+}
+
 test "a station that the defects moved to isn't untouched" {
   expect first_finding(jig_book_beside([10, 10, 10], "paint", 5, [30, 30, 30])).evidence.trend
     is none
