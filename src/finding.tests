@@ -195,6 +195,35 @@ test "a move that began late isn't ended by the later station's silence" {
     == :moved_downstream
 }
 
+type Run = Int where 0 <= it <= 40
+type Handful = Int where 0 <= it <= 20
+type ThinWeeks = List<Handful?> where it.size <= 20
+
+test "weeks in which a later station counts next to nothing neither end a move nor revive one" (
+  good_weeks: Run,
+  more_bad_weeks: Run,
+  has_recovered: Bool,
+  thin_weeks: ThinWeeks,
+) {
+  recovery = weeks_of(if has_recovered { 3 } else { 0 }, 5)
+  at_paint = weeks_of(good_weeks, 5) + weeks_of(3 + more_bad_weeks, 35) + recovery
+  var book = jig_book_beside(weeks_of(at_paint.size, 10), "paint", 5, at_paint)
+  for at, handful in thin_weeks {
+    tally(edit book, "weld", 5 + at_paint.size + at, [10])
+    if handful is some(units) {
+      tally(edit book, "paint", 5 + at_paint.size + at, [0], units)
+    }
+
+    expect verdict(book) == if has_recovered { :held } else { :moved_downstream }
+  }
+}
+
+test "a good run doesn't hide a move to a station that only checks a sample" {
+  var book = jig_book_beside(weeks_of(33, 10), "paint", 10, [])
+  tally(edit book, "paint", 5, weeks_of(30, 1) + weeks_of(3, 4), units: 100)
+  expect verdict(book) == :moved_downstream
+}
+
 test "a station that the defects moved to isn't untouched" {
   expect first_finding(jig_book_beside([10, 10, 10], "paint", 5, [30, 30, 30])).evidence.trend
     is none
