@@ -1,8 +1,8 @@
 // What the tallies show about a measure's station and defect since it began.
 import ./book { Book }
 import ./downstream { Downstream, moves }
-import ./measure { Measure, Plan }
-import ./rate { Change, Rate, defects_in, rate_of, units_in }
+import ./measure { Measure, latest_trial, latest_weeks }
+import ./rate { Change, Rate, rate_of }
 import ./station { Reading, station_named }
 import ./untouched { Trend }
 import ./week { Week }
@@ -17,15 +17,6 @@ pub data Evidence {
   relapse: Relapse?,
   trend: Trend?,
   downstream: Downstream,
-}
-
-pub spec fn is_whole_trial(plan: Plan, readings: [Reading]) -> Bool {
-  units_in(readings) >= plan.required_units and readings.size >= plan.required_weeks
-}
-
-pub spec fn latest_weeks(plan: Plan, results: [Reading]) -> [Reading] {
-  first = range_list(0, results.size).last_where(at => is_whole_trial(plan, results[at..])) else 0
-  results[first..]
 }
 
 spec fn is_halfway_back(gain: Change, now: Rate) -> Bool {
@@ -85,22 +76,6 @@ pub fn Evidence.gather(book: Book, measure: Measure) -> Evidence {
     downstream,
     results,
   }
-}
-
-// The fewest of the latest weeks that would be a whole trial by themselves, or else all of them.
-fn latest_trial(plan: Plan, results: [Reading]) -> [Reading] {
-  claim result == latest_weeks(plan, results)
-
-  var units = 0
-  for at, reading in reverse results {
-    invariant units == units_in(results[at..])
-    invariant every later in at..results.size { not is_whole_trial(plan, results[later..]) }
-
-    units += reading.units
-    if plan.is_enough(units, results.size - at) { return results[at..] }
-  }
-
-  results
 }
 
 // Tries each week as the one in which the defects came back, and takes the sharpest. An average

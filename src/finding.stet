@@ -1,7 +1,7 @@
 // The verdict on one measure, before any that overlap it are considered.
 import ./book { Book }
-import ./evidence { Evidence, is_whole_trial }
-import ./measure { Measure, Plan }
+import ./evidence { Evidence }
+import ./measure { Measure, Plan, is_whole_trial }
 
 pub type Verdict =
   | not_in_place

@@ -1,5 +1,6 @@
 // A countermeasure, and the baseline that's frozen for it.
 import ./name { Name }
+import ./rate { units_in }
 import ./station { Count, Reading, Station, is_in_order, max_count }
 import ./week { Week }
 
@@ -97,4 +98,29 @@ pub fn Plan.results(self, own: Station) -> List<Reading> {
 
 pub fn Plan.is_enough(self, units: Int, weeks: Int) -> Bool {
   units >= @required_units and weeks >= @required_weeks
+}
+
+pub spec fn is_whole_trial(plan: Plan, readings: [Reading]) -> Bool {
+  units_in(readings) >= plan.required_units and readings.size >= plan.required_weeks
+}
+
+pub spec fn latest_weeks(plan: Plan, results: [Reading]) -> [Reading] {
+  first = range_list(0, results.size).last_where(at => is_whole_trial(plan, results[at..])) else 0
+  results[first..]
+}
+
+// The fewest of the latest weeks that would be a whole trial by themselves, or else all of them.
+pub fn latest_trial(plan: Plan, results: [Reading]) -> [Reading] {
+  claim result == latest_weeks(plan, results)
+
+  var units = 0
+  for at, reading in reverse results {
+    invariant units == units_in(results[at..])
+    invariant every later in at..results.size { not is_whole_trial(plan, results[later..]) }
+
+    units += reading.units
+    if plan.is_enough(units, results.size - at) { return results[at..] }
+  }
+
+  results
 }
