@@ -236,6 +236,25 @@ test "taking a measure's results out doesn't let it be struck out" with scenario
   })
 }
 
+test "stopping a measure doesn't hand the weeks that it shared to the other" with scenarios {
+  with_two_ready_fixes(() => {
+    output_of("stop 2020-W03 jig")
+    expect_refusal(
+      "adopt training",
+      "training can't be adopted. It's on the agenda under: Cannot be told apart from another change",
+    )
+  })
+}
+
+test "a fix that outlasted another isn't announced alone" with scenarios {
+  with_two_ready_fixes(() => {
+    output_of("stop 2020-W03 jig")
+    output_of("tally 2020-W04 weld 1000 burr=1")
+    expect output_of("adopt training")
+      == "Now standard: training.\nThe credit is shared by jig + training, which overlap.\n"
+  })
+}
+
 test "erasing a tally that never counted toward a measure leaves it free to cancel" with scenarios {
   with_book(() => {
     output_of("start 2020-W02 weld burr jig --units 10")
