@@ -2,7 +2,7 @@
 import ./book { Book }
 import ./evidence { Evidence }
 import ./finding { Finding, has_required_units, supports }
-import ./measure { Measure }
+import ./measure { Measure, is_whole_trial }
 import ./name { Name }
 import ./overlap { ran_together }
 import ./refusal { Refusal }
@@ -59,6 +59,18 @@ spec fn shows_bad_news(section: Section, finding: Finding) -> Bool {
   finding.evidence.downstream.moved_to.is_empty() or section is :relapsed | :moved
 }
 
+// Weeks that it shared with a measure that has since stopped don't earn it a place by itself.
+spec fn stands_without_stopped(evidence: Evidence, book: Book, measure: Measure) -> Bool {
+  every other in book.measures {
+    if other.status is :stopped(last_week) and ran_together(measure, other) {
+      is_whole_trial(
+        measure.plan,
+        evidence.results.filter(reading => reading.week.index > last_week.index),
+      )
+    }
+  }
+}
+
 spec fn Item.is_fair(self, book: Book) -> Bool {
   every finding in @findings {
     finding.evidence.follows_from(book, finding.measure)
@@ -107,6 +119,16 @@ pub fn items(book: Book) -> List<Item> {
     every item in result { item.is_fair(book) }
   }
 
+  claim if succeeds {
+    every item in result {
+      every finding in item.findings {
+        if item.section is :ready and finding.measure.status is :on_trial {
+          stands_without_stopped(finding.evidence, book, finding.measure)
+        }
+      }
+    }
+  }
+
   overlap.groups(book.measures).map(group => Item.of(book, group))
 }
 
@@ -119,7 +141,7 @@ fn group_with(book: Book, name: Name) -> List<Size> {
 pub fn item_with(book: Book, name: Name) -> Item { Item.of(book, group_with(book, name)) }
 
 spec fn is_supported(book: Book, measure: Measure) -> Bool {
-  any evidence: Evidence { supports(evidence, book, measure) }
+  any evidence: Evidence { supports(evidence, book, measure) and stands_without_stopped(evidence, book, measure) }
 }
 
 // A measure only becomes standard from a trial that the tallies support, and along with each

@@ -314,7 +314,9 @@ fn expect_like_model(steps: [Step]) {
     var circle = Circle(), printed = ""
     for step in opening + steps {
       is_accepted = circle.apply(step, printed)
-      expect run_command(step.command()).exit_code == if is_accepted { 0 } else { 1 }
+      outcome = run_command(step.command())
+      expect outcome.exit_code == if is_accepted { 0 } else { 1 }
+      if is_accepted and step is :adopt(fix) { circle.expect_shared_credit(fix, outcome.stdout) }
       expect output_of("sheet") == circle.sheet()
       printed = output_of("agenda")
       circle.expect_fair(printed)
@@ -333,9 +335,10 @@ test "the rules are kept through a relapse, a move, and a try at sole credit" wi
     [:adopt(:jig), :tally(:press, 4, :bad, false), :stop(:die, 4), :stop(:jig, 4), :unstop(:die)],
     [:tally(:weld, 3, :bad, false), :adopt(:jig), :erase(:weld, 1), :adopt(:jig)],
     [:erase(:press, 3), :cancel(:die), :tally(:press, 3, :clean, false), :adopt(:jig)],
+    [:stop(:die, 2), :adopt(:jig)],
   ]
 
-  expect_like_model(stories[each(0..3)])
+  expect_like_model(stories[each(0..4)])
 }
 
 test "a book is never replaced, even a damaged one" with scenarios {

@@ -176,6 +176,12 @@ fn Item.lines_about(self, fix: Fix) -> Text {
   entries.words().list().join(" ")
 }
 
+pub fn Circle.expect_shared_credit(self, adopted: Fix, announcement: Str) {
+  for fix, trial in @trials {
+    if trial.meets(@trials[adopted]) { expect announcement.contains(fix.name) }
+  }
+}
+
 // Holds the printed agenda to the first five rules.
 pub fn Circle.expect_fair(self, agenda: Str) {
   for fix, trial in @trials {
@@ -185,6 +191,10 @@ pub fn Circle.expect_fair(self, agenda: Str) {
       expect Item.with_fix(agenda, other) == item
       expect item.text.contains("none of them gets sole credit")
       if item.offers(fix) and rival.state is :on_trial { expect item.offers(other) }
+      if item.offers(fix) and rival.state is :stopped(last) {
+        weeks_without = @working_weeks(trial.place, last + 1, 6)
+        expect weeks_without.sum(week => @level(trial.place, week).units) >= trial.required
+      }
     }
 
     said = item.lines_about(fix)
