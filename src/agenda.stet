@@ -1,8 +1,8 @@
 // Sorts the measures into the meeting's items, and lets the circle adopt those that are ready.
 import ./book { Book }
 import ./evidence { Evidence }
-import ./finding { Finding, has_required_units, supports }
-import ./measure { Measure, is_whole_trial }
+import ./finding { Finding, has_required_units, has_trial_after, supports }
+import ./measure { Measure }
 import ./name { Name }
 import ./overlap { ran_together }
 import ./refusal { Refusal }
@@ -28,7 +28,11 @@ fn section_for(findings: [Finding]) -> Section {
     == ((any finding in findings { finding.measure.status is :on_trial })
       and every finding in findings {
         if finding.measure.status is :on_trial {
-          finding.verdict is :held
+          finding.verdict is :held and every other in findings {
+            if other.measure.status is :stopped(last_week) {
+              has_trial_after(finding.evidence, finding.measure.plan, last_week)
+            }
+          }
         } else {
           finding.verdict is not :relapsed | :moved_downstream
         }
@@ -38,6 +42,10 @@ fn section_for(findings: [Finding]) -> Section {
   if findings.any(finding => finding.verdict is :moved_downstream) { return :moved }
   if not findings.any(finding => finding.measure.is_in_place()) { return :closed }
   if not findings.any(finding => finding.is_on_trial()) { return :standard }
+  if findings.any(finding => findings.any(other => finding.leans_on(other.measure))) {
+    return :confounded
+  }
+
   if findings.all(finding => not finding.is_on_trial() or finding.verdict is :held) {
     return :ready
   }
@@ -63,10 +71,7 @@ spec fn shows_bad_news(section: Section, finding: Finding) -> Bool {
 spec fn stands_without_stopped(evidence: Evidence, book: Book, measure: Measure) -> Bool {
   every other in book.measures {
     if other.status is :stopped(last_week) and ran_together(measure, other) {
-      is_whole_trial(
-        measure.plan,
-        evidence.results.filter(reading => reading.week.index > last_week.index),
-      )
+      has_trial_after(evidence, measure.plan, last_week)
     }
   }
 }
@@ -81,6 +86,14 @@ spec fn Item.is_fair(self, book: Book) -> Bool {
   }
 }
 
+spec fn has_all_overlaps(book: Book, group: [Size]) -> Bool {
+  every i in group {
+    i < book.measures.size and every j, other in book.measures {
+      if ran_together(book.measures[i], other) { group.has(j) }
+    }
+  }
+}
+
 fn Item.of(book: Book, group: [Size]) -> Item {
   claim if every measure in book.measures { book.has_station(measure.plan.station) } { succeeds }
   claim if succeeds {
@@ -89,7 +102,25 @@ fn Item.of(book: Book, group: [Size]) -> Item {
     }
   }
 
+  claim if succeeds and has_all_overlaps(book, group) and result.section is :ready {
+    every finding in result.findings {
+      if finding.measure.status is :on_trial {
+        stands_without_stopped(finding.evidence, book, finding.measure)
+      }
+    }
+  }
+
   findings = group.map(at => Finding.of(book, book.measures[at]))
+  prove if has_all_overlaps(book, group) {
+    every finding in findings {
+      every other in book.measures {
+        if ran_together(finding.measure, other) {
+          any partner in findings { identical(partner.measure, other) }
+        }
+      }
+    }
+  }
+
   Item { section: section_for(findings), findings }
 }
 
@@ -119,6 +150,7 @@ pub fn items(book: Book) -> List<Item> {
     every item in result { item.is_fair(book) }
   }
 
+  // No fix is offered on the strength of a measure that's gone.
   claim if succeeds {
     every item in result {
       every finding in item.findings {
@@ -133,6 +165,8 @@ pub fn items(book: Book) -> List<Item> {
 }
 
 fn group_with(book: Book, name: Name) -> List<Size> {
+  claim if succeeds { has_all_overlaps(book, result) }
+
   at = book.find_measure(name)
   overlap.groups(book.measures).first_where(group => group.has(at))
     else panic("every measure is in a group")
@@ -141,7 +175,9 @@ fn group_with(book: Book, name: Name) -> List<Size> {
 pub fn item_with(book: Book, name: Name) -> Item { Item.of(book, group_with(book, name)) }
 
 spec fn is_supported(book: Book, measure: Measure) -> Bool {
-  any evidence: Evidence { supports(evidence, book, measure) and stands_without_stopped(evidence, book, measure) }
+  any evidence: Evidence {
+    supports(evidence, book, measure) and stands_without_stopped(evidence, book, measure)
+  }
 }
 
 // A measure only becomes standard from a trial that the tallies support, and along with each
@@ -179,7 +215,14 @@ pub fn adopt(edit book: Book, name: Name) {
 
   if not book.measures[book.find_measure(name)].is_in_place() { fail Refusal.not_in_place(name) }
   group = group_with(book, name)
-  section = Item.of(book, group).section
-  if section is not :ready { fail Refusal.not_ready(name, section.title) }
+  item = Item.of(book, group)
+  if item.section is not :ready { fail Refusal.not_ready(name, item.section.title) }
+  prove every k, at in group {
+    if book.measures[at].status is :on_trial {
+      supports(item.findings[k].evidence, book, book.measures[at])
+        and stands_without_stopped(item.findings[k].evidence, book, book.measures[at])
+    }
+  }
+
   book.make_standard(group)
 }

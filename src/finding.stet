@@ -2,6 +2,8 @@
 import ./book { Book }
 import ./evidence { Evidence }
 import ./measure { Measure, Plan, is_whole_trial }
+import ./rate { Rate }
+import ./week { Week }
 
 pub type Verdict =
   | not_in_place
@@ -17,6 +19,24 @@ pub type Verdict =
 pub data Finding { measure: Measure, evidence: Evidence, verdict: Verdict }
 
 pub fn Finding.is_on_trial(self) -> Bool { @measure.status is :on_trial }
+
+pub spec fn has_trial_after(evidence: Evidence, plan: Plan, week: Week) -> Bool {
+  is_whole_trial(plan, evidence.results.filter(reading => reading.week.index > week.index))
+}
+
+// Whether its trial has held, but only counting weeks that it shared with a stopped measure.
+pub fn Finding.leans_on(self, other: Measure) -> Bool {
+  claim result
+    == (@measure.status is :on_trial
+      and @verdict is :held
+      and other.status is :stopped(last)
+      and not has_trial_after(@evidence, @measure.plan, last))
+
+  if not @is_on_trial() or @verdict is not :held { return false }
+  :stopped(last_week) = other.status else return false
+  since = @evidence.results.filter(reading => reading.week.index > last_week.index)
+  not @measure.plan.is_enough(Rate.over(since).units, since.size)
+}
 
 fn decide(measure: Measure, evidence: Evidence) -> Verdict {
   if not measure.is_in_place() { return :not_in_place }

@@ -172,9 +172,7 @@ fn run(command: Command, this_week: Week) -> Text {
     :show(name) => report.of_measure(storage.load(), name)
     :adopt(name) => {
       saved = storage.update((edit book) => agenda.adopt(edit book, name))
-      standards = agenda.item_with(saved, name).findings
-        .filter(finding => finding.measure.status is :standard)
-      "Now standard: {Name.join(standards.map(finding => finding.measure.plan.name), " + ")}.\n"
+      report.of_adoption(saved, name)
     }
     :stop(week, name) => {
       storage.update((edit book) => book.stop(name, week, this_week))

@@ -37,6 +37,17 @@ pub fn of_measure(book: Book, name: Name) -> Text {
   text
 }
 
+pub fn of_adoption(book: Book, name: Name) -> Text {
+  findings = agenda.item_with(book, name).findings
+  standards = findings.filter(finding => finding.measure.status is :standard)
+  var text = "Now standard: {names_of(standards)}.\n"
+  if standards.size < findings.size {
+    text += "The credit is shared by {names_of(findings)}, which overlap.\n"
+  }
+
+  text
+}
+
 fn weekly_rows(book: Book, measure: Measure) -> List<List<Text>> {
   results = measure.plan.results(book.station(measure.plan.station))
   readings = measure.baseline.own + results.filter(reading => measure.lasts_until(reading.week))
@@ -83,6 +94,14 @@ fn item_text(item: Item) -> Text {
   for finding in item.findings {
     text += "  {status_text(finding.measure)}\n"
     if finding.measure.is_in_place() { text += indented_table(finding_rows(finding)) }
+  }
+
+  for finding in item.findings {
+    stopped = item.findings.filter(other => finding.leans_on(other.measure))
+    if not stopped.is_empty() {
+      name = finding.measure.plan.name
+      text += "  Still needed: a whole trial of {name} without {names_of(stopped)}.\n"
+    }
   }
 
   if item.section is :ready {

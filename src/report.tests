@@ -20,7 +20,7 @@ test "an empty book still has the three main headings" {
 test "a success names those that share it, and says what couldn't be checked" {
   var book = jig_book([10, 10, 10])
   start(edit book, "training")
-  stop(edit book, "training", 5)
+  stop(edit book, "training", 4)
   expect heading(book)
     == "Agenda, with tallies up to 1970-W08\nThat week is missing from: press, paint\n"
   expect item_text(agenda.items(book)[0]) == """
@@ -32,10 +32,19 @@ test "a success names those that share it, and says what couldn't be checked" {
         Untouched   too few of these defects elsewhere to compare with
         Downstream  no counts to check at paint
         Verdict     The defects clearly fell, and have stayed down.
-      training began in 1970-W05, and stopped after 1970-W06.
+      training began in 1970-W05, and stopped after 1970-W05.
       To decide: adopt jig?
 
     """
+}
+
+test "a fix that shared weeks with a stopped measure says what it's waiting for" {
+  var book = jig_book([10, 10, 10])
+  start(edit book, "training")
+  stop(edit book, "training", 5)
+  expect of_agenda(book).ends_with("  Still needed: a whole trial of jig without training.\n")
+  tally(edit book, "weld", 8, [10])
+  expect of_agenda(book).contains("stopped after 1970-W06.\n  To decide: adopt jig?\n")
 }
 
 test "a move says where to, and an unfinished trial says how far it has got" {
