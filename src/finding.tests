@@ -144,6 +144,14 @@ test "a station is untouched again if its measure stopped before the baseline" {
   expect verdict(book) == :fell_elsewhere_too
 }
 
+test "a fall that an untouched station matched isn't credited once that station is touched" {
+  everywhere = weeks_of(2, 40) + weeks_of(6, 10)
+  var book = jig_book_beside(everywhere, "press", 40, everywhere)
+  expect verdict(book) == :fell_elsewhere_too
+  start(edit book, "sign", 9, "press")
+  expect verdict(book) == :fell_elsewhere_too
+}
+
 test "work that shifts to a cleaner station isn't a trend" {
   var book = new_book()
   history(edit book, "press", 100, [100, 100, 100])
