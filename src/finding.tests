@@ -152,6 +152,36 @@ test "a fall that an untouched station matched isn't credited once that station 
   expect verdict(book) == :fell_elsewhere_too
 }
 
+type Tens = Int where 1 <= it <= 9
+data PlantWeek { tens: Tens, is_counted_at_press: Bool }
+type PlantWeeks = List<PlantWeek> where 3 <= it.size <= 12
+
+// Gives weld and press the same burrs, and returns those that press counted.
+fn tally_plant(edit book: Book, first: Int, weeks: [PlantWeek], extra: Count) -> List<Int> {
+  var at_press = List<Int>()
+  for at, week in weeks {
+    burrs = 10 * week.tens + extra
+    tally(edit book, "weld", first + at, [burrs])
+    if week.is_counted_at_press {
+      tally(edit book, "press", first + at, [burrs])
+      at_press.push(burrs)
+    }
+  }
+
+  at_press
+}
+
+test "matching an untouched station's fall is no success, whichever weeks that station counted" (
+  earlier: PlantWeeks,
+  later: PlantWeeks,
+) {
+  var book = new_book()
+  was = tally_plant(edit book, 4 - earlier.size, earlier, extra: 20)
+  now = tally_plant(edit book, 5, later, extra: 0)
+  start(edit book, "jig", baseline_weeks: earlier.size)
+  if 4 * now.sum() * was.size < 3 * was.sum() * now.size { expect verdict(book) != :held }
+}
+
 test "work that shifts to a cleaner station isn't a trend" {
   var book = new_book()
   history(edit book, "press", 100, [100, 100, 100])
