@@ -28,6 +28,7 @@
 - In a sheet, a blank is zero, `n/a` is not counted, and a missing column leaves that defect as it was. One bad row, or two rows for a station's week, refuses the whole sheet.
 - A baseline uses fewer weeks if there aren't enough. With none, `start` needs `--baseline-weeks 0`. Such a measure is never judged, and those that overlap it aren't ready until a whole trial after it's stopped.
 - Untouched stations only show a trend if they had 10 of the defect in the baseline, and 10 would be expected since. A rise there never earns a fix credit.
+- If untouched stations count only some of the weeks, and fell by a quarter in those, the fix has to be a quarter below them in those same weeks too.
 - A relapse or a move is reported even during the trial, and until the latest weeks show that it's over. For a move those are the later station's own latest weeks, as many as make a whole trial there.
 - An item appears once. One that has both a relapse and a move is under Relapses, and shows both.
 - A stopped measure isn't judged. `unstop` puts it on trial, even if it was standard.

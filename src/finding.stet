@@ -54,7 +54,7 @@ fn decide(measure: Measure, evidence: Evidence) -> Verdict {
 
   if evidence.trend is some(trend)
       and trend.factor < 1.0
-      and not evidence.overall.beats(trend.factor) {
+      and (trend.was_only_matched() or not evidence.overall.beats(trend.factor)) {
     return :fell_elsewhere_too
   }
 
@@ -87,7 +87,9 @@ pub spec fn supports(evidence: Evidence, book: Book, measure: Measure) -> Bool {
 spec fn beats_any_trend(evidence: Evidence) -> Bool {
   trend = evidence.trend else return true
   not (trend.factor < 1.0)
-    or (evidence.overall.has_units() and evidence.overall.beats(trend.factor))
+    or (evidence.overall.has_units()
+      and evidence.overall.beats(trend.factor)
+      and not trend.was_only_matched())
 }
 
 pub fn Finding.of(book: Book, measure: Measure) -> Finding {

@@ -7,6 +7,7 @@ import ./finding { Finding, Verdict }
 import ./measure { Measure }
 import ./name { Name }
 import ./rate { Change, Rate }
+import ./untouched { Trend }
 
 const bar_width = 24
 
@@ -169,7 +170,7 @@ fn evidence_rows(evidence: Evidence) -> List<List<Text>> {
   }
 
   untouched = if evidence.trend is some(trend) {
-    "{factor_text(trend.factor)} at {Name.join(trend.stations, ", ")}"
+    trend_text(trend, evidence.overall)
   } else {
     "too few of these defects elsewhere to compare with"
   }
@@ -191,6 +192,13 @@ fn evidence_rows(evidence: Evidence) -> List<List<Text>> {
   }
 
   rows
+}
+
+fn trend_text(trend: Trend, overall: Change) -> Text {
+  there = "{factor_text(trend.factor)} at {Name.join(trend.stations, ", ")}"
+  here = factor_text(trend.own_factor else return there)
+  if here == factor_text(overall.after.per_unit() / overall.before.per_unit()) { return there }
+  "{there}, and {here} here in the same weeks"
 }
 
 fn indented_table(rows: [List<Text>]) -> Text {

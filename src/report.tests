@@ -47,6 +47,12 @@ test "a fix that shared weeks with a stopped measure says what it's waiting for"
   expect of_agenda(book).contains("stopped after 1970-W06.\n  To decide: adopt jig?\n")
 }
 
+test "a fix can beat a trend of fewer weeks, and is shown beside it for those weeks" {
+  text = of_agenda(jig_book_beside([8, 8, 2, 2], "press", 40, [20, 20]))
+  expect text.contains("down 50% at press, and down 80% here in the same weeks\n")
+  expect text.contains("To decide: adopt jig?")
+}
+
 test "a move says where to, and an unfinished trial says how far it has got" {
   text = of_agenda(jig_book_beside([10], "paint", 5, [30]))
   expect text.contains("At paint   30.0 per 1,000 (30 in 1,000), up from 5.0\n")

@@ -10,8 +10,21 @@ import ./week { Week }
 // With fewer defects than this, a trend would be mostly chance.
 const fewest_defects = 10.0
 
-// `factor` is what their rate has been multiplied by since the baseline.
-pub data Trend { stations: List<Name>, factor: F64 }
+pub data Trend {
+  stations: List<Name>,
+  factor: F64,       // What their rate has been multiplied by since the baseline.
+  own_factor: F64?,  // The same for the measure's station, in just the weeks that they counted.
+}
+
+// Whether they fell by a quarter, and in the same weeks the measure's station fell little further.
+pub fn Trend.was_only_matched(self) -> Bool {
+  @factor <= 0.75 and not (@own_factor is some(own) and own <= 0.75 * @factor)
+}
+
+fn rate_beside(own: [Reading], others: [Reading]) -> F64 {
+  weeks = Set.of(others.map(reading => reading.week))
+  Rate.over(own.filter(reading => weeks.has(reading.week))).per_unit()
+}
 
 // Whether a measure on this defect was in place at the station in any of these weeks.
 fn was_touched(book: Book, station: Name, defect: Name, first: Week, last: Week) -> Bool {
@@ -29,6 +42,7 @@ pub fn Trend.beside(book: Book, measure: Measure, results: [Reading], moved_to: 
   defect = measure.plan.defect
   first = (try measure.baseline.own.first()).week
   var stations = List<Name>(), frozen = 0.0, expected = 0.0, seen = 0.0
+  var own_before = 0.0, own_after = 0.0
   for station in book.stations {
     baseline = measure.baseline.others.get(station.name) else continue
     if moved_to.any(rise => rise.station == station.name) { continue }
@@ -38,16 +52,20 @@ pub fn Trend.beside(book: Book, measure: Measure, results: [Reading], moved_to: 
       not was_touched(book, station.name, defect, first, reading.week)
     })
 
-    before = Rate.over(baseline)
-    after = Rate.over(station.readings_beside(defect, results[..untouched]))
+    counted = station.readings_beside(defect, results[..untouched])
+    (before, after) = (Rate.over(baseline), Rate.over(counted))
     if before.defects == 0 or after.units == 0 { continue }
 
     stations.push(station.name)
     frozen += F64(before.defects)
-    expected += before.per_unit() * F64(after.units)
+    weight = before.per_unit() * F64(after.units)
+    expected += weight
     seen += F64(after.defects)
+    own_before += weight * rate_beside(measure.baseline.own, baseline)
+    own_after += weight * rate_beside(results, counted)
   }
 
   if min(frozen, expected) < fewest_defects { return none }
-  Trend { stations, factor: seen / expected }
+  own_factor = if own_before > 0.0 { some(own_after / own_before) } else { none }
+  Trend { stations, factor: seen / expected, own_factor }
 }
