@@ -97,3 +97,10 @@ test "a second measure can mend a standard's relapse" {
   tally(edit book, "weld", 13, [10, 10, 10])
   expect sections(book) == [:ready]
 }
+
+test "a measure gets no credit for the end of one that did harm" {
+  var book = jig_book([80, 80, 80, 80, 40, 40, 40, 40])
+  stop(edit book, "jig", 8)
+  start(edit book, "poster", 9)
+  expect sections(book) == [:closed, :confounded]
+}
