@@ -104,3 +104,28 @@ test "a measure gets no credit for the end of one that did harm" {
   start(edit book, "poster", 9)
   expect sections(book) == [:closed, :confounded]
 }
+
+// From 40 a week, a baseline that's a third higher is beyond chance.
+type Usual = Int where 40 <= it <= 200
+type Harm = Int where 0 <= it <= 200
+type FewWeeks = Int where 0 <= it <= 8
+
+test "after a failed measure, the next is ready only if it beats the usual rate" (
+  usual: Usual,
+  harm: Harm,
+  stopped_after: FewWeeks,
+  replaced_after: FewWeeks,
+  does_work: Bool,
+) {
+  var book = new_book()
+  for week in 0..60 {
+    from_jig = if 4 <= week <= 4 + stopped_after { harm } else { 0 }
+    burrs = (usual + from_jig) / if does_work and week > 4 + replaced_after { 4 } else { 1 }
+    tally(edit book, "weld", week, [burrs])
+  }
+
+  start(edit book, "jig")
+  stop(edit book, "jig", 4 + stopped_after)
+  start(edit book, "next", 4 + replaced_after)
+  expect (item_with(book, named("next")).section is :ready) == does_work
+}
