@@ -50,7 +50,10 @@ fn section_for(findings: [Finding]) -> Section {
     return :ready
   }
 
-  if findings.size > 1 or findings[0].verdict is :fell_elsewhere_too { return :confounded }
+  if findings.size > 1 or findings[0].verdict is :fell_elsewhere_too | :follows_setback {
+    return :confounded
+  }
+
   if findings[0].verdict is :too_early | :no_baseline { :waiting } else { :not_working }
 }
 

@@ -105,6 +105,23 @@ test "a measure gets no credit for the end of one that did harm" {
   expect sections(book) == [:closed, :confounded]
 }
 
+test "a measure that ends an outbreak is ready, unless another's end can explain that" {
+  for (station, defect, first, last) in [
+    ("press", "burr", 4, 8),
+    ("weld", "dent", 4, 8),
+    ("weld", "burr", 3, 4),
+    ("weld", "burr", 4, 11),
+  ] {
+    var book = new_book()
+    history(edit book, "weld", 40, [80, 80, 80, 80, 40, 40, 40, 40, 40, 40])
+    history(edit book, "press", 40, [])
+    start(edit book, "other", first, station, defect)
+    stop(edit book, "other", last)
+    start(edit book, "jig", 9)
+    expect item_with(book, named("jig")).section == :ready
+  }
+}
+
 // From 40 a week, a baseline that's a third higher is beyond chance.
 type Usual = Int where 40 <= it <= 200
 type Harm = Int where 0 <= it <= 200

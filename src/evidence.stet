@@ -3,6 +3,7 @@ import ./book { Book }
 import ./downstream { Downstream, moves }
 import ./measure { Measure, latest_trial, latest_weeks }
 import ./rate { Change, Rate, rate_of }
+import ./setback { Setback }
 import ./station { Reading, station_named }
 import ./untouched { Trend }
 import ./week { Week }
@@ -16,6 +17,7 @@ pub data Evidence {
   lately: Change,   // From the baseline to the latest of them.
   relapse: Relapse?,
   trend: Trend?,
+  setback: Setback?,
   downstream: Downstream,
 }
 
@@ -73,6 +75,7 @@ pub fn Evidence.gather(book: Book, measure: Measure) -> Evidence {
     lately,
     relapse: find_relapse(results, lately),
     trend: Trend.beside(book, measure, results, downstream.moved_to),
+    setback: Setback.behind(book.measures, measure, results),
     downstream,
     results,
   }

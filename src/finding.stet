@@ -14,6 +14,7 @@ pub type Verdict =
   | worse
   | no_clear_fall
   | fell_elsewhere_too
+  | follows_setback
   | held
 
 pub data Finding { measure: Measure, evidence: Evidence, verdict: Verdict }
@@ -58,6 +59,7 @@ fn decide(measure: Measure, evidence: Evidence) -> Verdict {
     return :fell_elsewhere_too
   }
 
+  if evidence.setback is not none { return :follows_setback }
   :held
 }
 
@@ -112,7 +114,8 @@ pub fn Finding.of(book: Book, measure: Measure) -> Finding {
       == (measure.status is :on_trial | :standard
         and supports(result.evidence, book, measure)
         and result.evidence.overall.is_clear_fall()
-        and beats_any_trend(result.evidence))
+        and beats_any_trend(result.evidence)
+        and result.evidence.setback is none)
   }
 
   evidence = Evidence.gather(book, measure)

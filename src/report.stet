@@ -132,6 +132,7 @@ table sentence(verdict: Verdict) -> Str {
   :worse              => "The defects have clearly risen."
   :no_clear_fall      => "There's no clear, lasting fall of a quarter or more."
   :fell_elsewhere_too => "The defects fell, but not clearly more than at untouched stations."
+  :follows_setback    => "The defects fell, but perhaps only because another measure stopped."
   :held               => "The defects clearly fell, and have stayed down."
 }
 
@@ -176,6 +177,9 @@ fn evidence_rows(evidence: Evidence) -> List<List<Text>> {
   }
 
   rows.push(["Untouched", untouched])
+  if evidence.setback is some(setback) {
+    rows.push(["Earlier", "{rate_text(setback.before)}, before {setback.measure} began"])
+  }
 
   for rise in evidence.downstream.moved_to {
     rows.push([

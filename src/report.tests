@@ -53,6 +53,15 @@ test "a fix can beat a trend of fewer weeks, and is shown beside it for those we
   expect text.contains("To decide: adopt jig?")
 }
 
+test "a fall that follows a harmful measure names it" {
+  var book = jig_book([80, 80, 80, 80, 40, 40, 40, 40])
+  stop(edit book, "jig", 8)
+  start(edit book, "poster", 9)
+  text = of_measure(book, named("poster"))
+  expect text.contains("Earlier     40.0 per 1,000 (160 in 4,000), before jig began\n")
+  expect text.contains("perhaps only because another measure stopped.\n")
+}
+
 test "a move says where to, and an unfinished trial says how far it has got" {
   text = of_agenda(jig_book_beside([10], "paint", 5, [30]))
   expect text.contains("At paint   30.0 per 1,000 (30 in 1,000), up from 5.0\n")
