@@ -136,6 +136,7 @@ test "a sheet with one bad line enters nothing" with scenarios {
       ("{good}2020-W03,weld,1,200,1", "line 3: the header has 4 cells, but this row has 5"),
       ("week,station,units,burr,burr", "line 1: burr is counted twice"),
       ("week,station,units,burr,Burr", "line 1: burr is counted twice"),
+      ("\n\nweek,station,units,burr,burr", "line 3: burr is counted twice"),
       ("", "line 1: the first three columns must be week, station and units"),
     ] {
       write_file("in.csv", text)

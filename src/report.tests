@@ -62,6 +62,19 @@ test "a fall that follows a harmful measure names it" {
   expect text.contains("perhaps only because another measure stopped.\n")
 }
 
+test "the reason for having no trend is true, whether press is clean, silent or touched" {
+  var touched = jig_book_beside([10], "press", 40, [40])
+  start(edit touched, "die", station: "press")
+  for book in [
+    touched,
+    jig_book_beside([10], "press", 40, []),
+    jig_book_beside([10], "press", 1, [1]),
+  ] {
+    expect of_measure(book, named("jig"))
+      .contains("Untouched   none with enough counts of this defect to compare with\n")
+  }
+}
+
 test "a move says where to, and an unfinished trial says how far it has got" {
   text = of_agenda(jig_book_beside([10], "paint", 5, [30]))
   expect text.contains("At paint   30.0 per 1,000 (30 in 1,000), up from 5.0\n")
