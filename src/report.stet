@@ -173,7 +173,7 @@ fn evidence_rows(evidence: Evidence) -> List<List<Text>> {
   untouched = if evidence.trend is some(trend) {
     trend_text(trend, evidence.overall)
   } else {
-    "too few of these defects elsewhere to compare with"
+    "none with enough counts of this defect to compare with"
   }
 
   rows.push(["Untouched", untouched])

@@ -29,7 +29,7 @@ test "a success names those that share it, and says what couldn't be checked" {
       jig began in 1970-W05, and is on trial.
         Baseline    40.0 per 1,000 (160 in 4,000)
         Since       10.0 per 1,000 (30 in 3,000), down 75%
-        Untouched   too few of these defects elsewhere to compare with
+        Untouched   none with enough counts of this defect to compare with
         Downstream  no counts to check at paint
         Verdict     The defects clearly fell, and have stayed down.
       training began in 1970-W05, and stopped after 1970-W05.

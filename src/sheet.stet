@@ -86,7 +86,10 @@ pub fn enter(
   // Columns go by position, since a defect may have the same name as a leading column.
   var reader = csv.reader(text, separator_in(text))
   header: List<Text> = if reader.next() { reader.row } else { [] }
-  columns = defect_columns(book, header) catch refusal { fail BadLine { line: 1, refusal } }
+  columns = defect_columns(book, header) catch refusal {
+    fail BadLine { line: reader.line, refusal }
+  }
+
   var entered = Set<(Name, Week)>()
   while reader.next() {
     invariant keeps_tallies(old book.stations, book.stations, entered.keys())
