@@ -175,7 +175,18 @@ fn group_with(book: Book, name: Name) -> List<Size> {
     else panic("every measure is in a group")
 }
 
-pub fn item_with(book: Book, name: Name) -> Item { Item.of(book, group_with(book, name)) }
+pub fn item_with(book: Book, name: Name) -> Item {
+  // `show` is held to the same rules as the agenda.
+  claim if succeeds {
+    result.is_fair(book) and every finding in result.findings {
+      every at in 0..book.measures.size {
+        if ran_together(finding.measure, book.measures[at]) { result.reports(book, at) }
+      }
+    }
+  }
+
+  Item.of(book, group_with(book, name))
+}
 
 spec fn is_supported(book: Book, measure: Measure) -> Bool {
   any evidence: Evidence {

@@ -7,12 +7,12 @@ import system
 import ./agenda
 import ./book { Book, cancels_none_with_results }
 import ./command { Command, DefectCount }
-import ./measure { Plan, keeps_baselines }
+import ./measure { Baseline, Plan, keeps_baselines }
 import ./name { Name }
 import ./refusal { Refusal }
 import ./report
 import ./sheet
-import ./station { Count, Tally, keeps_tallies, only_adds_tallies, tally_at }
+import ./station { Count, Tally, keeps_tallies, only_adds_tallies, station_named, tally_at }
 import ./storage
 import ./week { Week }
 
@@ -107,6 +107,28 @@ fn run(command: Command, this_week: Week) -> Text {
         started,
         required_units: options.units,
         required_weeks: options.weeks,
+      }
+    }
+  }
+
+  // Its baseline is frozen from the tallies in the book, over the weeks that were asked for.
+  claim before storage.save(now) {
+    if command is :start(_, station, _, _, options) {
+      last storage.load returned was
+        and now.measures.last() is some(added)
+        and station_named(was.stations, station) is some(own)
+        and identical(
+          added.baseline,
+          Baseline.freeze(added.plan, own, was.stations, options.baseline_weeks),
+        )
+    }
+  }
+
+  // Overlaps go by a measure's last week, so that's saved as it was typed.
+  claim before storage.save(now) {
+    if command is :stop(week, name) {
+      any measure in now.measures {
+        measure.plan.name == name and measure.status == :stopped(week)
       }
     }
   }
