@@ -3,12 +3,15 @@
 ## Open questions
 - **How many units are "required"?** The spec gives no number, so the circle names one for each measure as it starts, and can't change it afterwards.
 - **Does a measure that has become standard overlap a later one?** It's taken to, since it's still in place. So does one that was stopped, if the two shared even one week.
-- **May a stop be dated before results that are already in?** It may, since the circle often records things late. But if a measure is said to have stopped before another began, they no longer overlap, and the other is offered alone. The circle's word is taken for the dates.
-- **Can a measure be canceled if its only result was entered by mistake?** No, since that looks just like erasing a result to give another measure sole credit. It can be stopped.
-- **Has a standard relapsed if it slips by less than chance could explain?** No. A fall from 40 to 29 in 1,000 for three weeks, followed by a year at 36, stays under Standards under watch, with the verdict that there's no clear, lasting fall.
+- **May a stop be dated before results that are already in?** It may, since the circle often records things late. But if a measure is said to have stopped before another began, they no longer overlap, and the other is offered alone. That parts even two that were adopted together. The circle's word is taken for the dates. The alternative is to keep together any two that were ever in place together in the book, even if a stop was just entered late.
+- **Can a measure be canceled if its only result was entered by mistake?** No, since that looks just like erasing a result to give another measure sole credit. It can be stopped. So a measure that's started by mistake, for weeks that are already tallied, stays in the book's items for good.
+- **Has a standard relapsed if it slips by less than chance could explain?** No. A fall from 40 to 29 in 1,000 for three weeks, followed by a year at 36, stays under Standards under watch, with the verdict that there's no clear, lasting fall. After a long baseline even a full return can be slow to show: 26 weeks at 10, three at about 5 and eight at 10 again isn't yet a relapse. The alternative is to list any standard that has lost half of its gain, with more false alarms.
 - **Can a defect change its type as it moves downstream?** Only a rise in the same type at a later station is reported.
+- **Do all stations handle about as many units?** A move is sized by rates, and not counts. So if 30 burrs a week leave a station of 1,000 units, and turn up at one of 5,000, that isn't a move.
+- **Should `tally --correct` keep the defects that it doesn't name?** It replaces the whole tally, so correcting only `dent=5` sets that week's burrs to zero. A sheet keeps those that it has no column for.
+- **Should a fix have to beat each untouched station?** They're added together, so an outbreak at one can hide a fall at the rest, and the fix is then offered.
 - **What is an untouched station?** One with no measure on the same defect in place since the baseline began. It counts up to the week in which it gets one. Later stations are included, so a fix that cuts their count just as much is reported as not told apart.
-- **Can a fix be ready with no other station to compare with?** Yes, since many defects happen at only one. The agenda says which comparisons it couldn't make.
+- **Can a fix be ready with no other station to compare with?** Yes, since many defects happen at only one. The agenda says which comparisons it couldn't make. So measures on the same defect at every station can all be ready, though the whole plant may have improved, or just the first station.
 
 ## Rules that must always hold
 1. A countermeasure's baseline counts never change once it starts.
