@@ -50,6 +50,40 @@ test "correcting a week doesn't invent a count for a defect that was added since
   })
 }
 
+test "correcting a week's dents keeps its burrs, so a useless measure isn't offered"
+    with scenarios {
+  scenarios.run(main, autostart: false, () => {
+    output_of("init press -d burr -d dent")
+    for week in 1..=8 { output_of("tally 2024-W{week} press 1000 burr=40 dent=3") }
+    output_of("start 2024-W05 press burr poster --units 3000")
+    expect output_of("tally 2024-W08 press 1000 dent=5 --correct") == "Entered 2024-W08 at press.\n"
+    expect output_of("sheet").ends_with("2024-W07,press,1000,40,3\n2024-W08,press,1000,40,5\n")
+    expect output_of("show poster").starts_with("NOT SHOWN TO WORK\n")
+  })
+}
+
+test "a week's units are only corrected to zero along with its defects" with scenarios {
+  with_book(() => {
+    expect_refusal(
+      "tally 2020-W01 weld 0 dent=0 --correct",
+      "a week with no units can't have defects",
+    )
+    output_of("tally 2020-W01 weld 0 burr=0 --correct")
+    expect output_of("sheet") == "week,station,units,burr,dent\n2020-W01,weld,0,0,0\n"
+  })
+}
+
+test "in a first tally, or one without --correct, a defect that's left out is zero" with scenarios {
+  with_book(() => {
+    expect_refusal(
+      "tally 2020-W01 weld 1000 dent=0",
+      "weld already has a different tally for 2020-W01. To replace it, add --correct",
+    )
+    output_of("tally 2020-W02 weld 900 dent=2{each("", " --correct")}")
+    expect output_of("sheet").ends_with("2020-W01,weld,1000,40,0\n2020-W02,weld,900,0,2\n")
+  })
+}
+
 test "a slip in a tally is refused" with scenarios {
   with_book(() => {
     expect_refusal(
