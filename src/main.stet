@@ -97,6 +97,19 @@ fn run(command: Command, this_week: Week) -> Text {
     }
   }
 
+  // A defect that wasn't typed keeps its count for that week, or stays not counted.
+  claim before storage.save(now) {
+    if command is :tally(week, station, _, counts, _) {
+      last storage.load returned was and every defect: Name {
+        if tally_at(was.stations, station, week) is some(earlier) {
+          (any typed in counts { typed.defect == defect })
+            or tally_at(now.stations, station, week)?.defects.get(defect)
+              == earlier.defects.get(defect)
+        }
+      }
+    }
+  }
+
   // A measure is held to the units and weeks that the circle asked for.
   claim before storage.save(now) {
     if command is :start(started, station, defect, name, options) {
