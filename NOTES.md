@@ -8,7 +8,6 @@
 - **Has a standard relapsed if it slips by less than chance could explain?** No. A fall from 40 to 29 in 1,000 for three weeks, followed by a year at 36, stays under Standards under watch, with the verdict that there's no clear, lasting fall. After a long baseline even a full return can be slow to show: 26 weeks at 10, three at about 5 and eight at 10 again isn't yet a relapse. The alternative is to list any standard that has lost half of its gain, with more false alarms.
 - **Can a defect change its type as it moves downstream?** Only a rise in the same type at a later station is reported.
 - **Do all stations handle about as many units?** A move is sized by rates, and not counts. So if 30 burrs a week leave a station of 1,000 units, and turn up at one of 5,000, that isn't a move.
-- **Should `tally --correct` keep the defects that it doesn't name?** It replaces the whole tally, so correcting only `dent=5` sets that week's burrs to zero. A sheet keeps those that it has no column for.
 - **Should a fix have to beat each untouched station?** They're added together, so an outbreak at one can hide a fall at the rest, and the fix is then offered.
 - **What is an untouched station?** One with no measure on the same defect in place since the baseline began. It counts up to the week in which it gets one. Later stations are included, so a fix that cuts their count just as much is reported as not told apart.
 - **Can a fix be ready with no other station to compare with?** Yes, since many defects happen at only one. The agenda says which comparisons it couldn't make. So measures on the same defect at every station can all be ready, though the whole plant may have improved, or just the first station.
@@ -20,13 +19,15 @@
 4. A fix is never offered as a standard if its defects didn't fall, have come back, or seem to have moved downstream.
 5. A relapse is never left off the agenda, even after the fix has become standard.
 6. What we entered is never lost, counted twice or half saved.
+7. Correcting one count never changes another, or a frozen baseline.
 
 ## Other rules
 - Weeks run from Monday, and are numbered as in ISO 8601. One that hasn't begun in any time zone is refused.
 - Names ignore case. Stations and defects have to be declared, so that a misspelling can't pass for a week with no defects.
 - A count is from 0 to a trillion, which keeps every sum exact. A unit may have several defects, but a week with no units has none, and is left out of every comparison.
-- Entering the same tally again changes nothing. A different one needs `--correct`, and replaces it.
-- A defect that `tally` leaves out is zero, unless that week's earlier tally didn't count it.
+- Entering the same tally again changes nothing. A different one needs `--correct`.
+- A correction changes only the units and the defects that it names. The others keep their counts, or stay not counted. Correcting the units to zero is refused if any defect would remain.
+- In a week's first tally, or one without `--correct`, a defect that `tally` leaves out is zero, unless that week's earlier tally didn't count it.
 - A sheet's cells are separated by whichever comes first of a comma, a semicolon, a tab and a bar.
 - In a sheet, a blank is zero, `n/a` is not counted, and a missing column leaves that defect as it was. One bad row, or two rows for a station's week, refuses the whole sheet.
 - A baseline uses fewer weeks if there aren't enough. With none, `start` needs `--baseline-weeks 0`. Such a measure is never judged, and those that overlap it aren't ready until a whole trial after it's stopped.

@@ -71,10 +71,19 @@ pub fn Book.stations_after(self, name: Name) -> [Station] {
   @stations[@place_on_line(name) + 1..]
 }
 
-// Correcting an old week mustn't make up a zero for a type that nobody was counting then.
-pub fn Book.defects_counted(self, station: Name, week: Week) -> List<Name> {
-  if @station(station).tallies.get(week) is some(tally) { tally.defects.keys() } else { @defects }
+// The counts of the defects that a typed tally leaves out. A correction keeps them. Otherwise, as
+// on a check sheet, a type that has no marks wasn't seen, unless nobody was counting it that week.
+pub fn Book.default_counts(
+  self,
+  station: Name,
+  week: Week,
+  is_correction: Bool,
+) -> Map<Name, Count> {
+  earlier = @station(station).tallies.get(week) else return zero_counts(@defects)
+  if is_correction { earlier.defects } else { zero_counts(earlier.defects.keys()) }
 }
+
+fn zero_counts(defects: [Name]) -> Map<Name, Count> { Map.of(defects, defect => (defect, 0)) }
 
 // In order, the weeks for which any station has a tally.
 pub fn Book.tallied_weeks(self) -> List<Week> {

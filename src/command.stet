@@ -50,7 +50,7 @@ pub data StationOptions {
 pub StationOptions is cli.Cli { before as "--before STATION" }
 
 pub data EntryOptions {
-  correct: Bool,  // replace what was entered before. Frozen baselines stay as they are
+  correct: Bool,  // change just the units and defects that are given. Frozen baselines stay
 }
 
 pub data StartOptions {

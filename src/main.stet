@@ -31,21 +31,31 @@ claim before storage.save(now) {
 
 claim never uses files except [files.read, io.lock, io.save_new, storage.save]
 
-// As on a check sheet, a type of defect that has no marks wasn't seen.
-fn typed_tally(counted: [Name], units: Count, counts: [DefectCount]) -> Tally {
+fn typed_tally(defaults: Map<Name, Count>, units: Count, counts: [DefectCount]) -> Tally {
   claim if succeeds {
     result.units == units
       and every typed in counts { result.defects.get(typed.defect) == typed.count }
   }
 
+  claim if succeeds {
+    every defect: Name {
+      (any typed in counts { typed.defect == defect })
+        or result.defects.get(defect) == defaults.get(defect)
+    }
+  }
+
   var defects = Map<Name, Count>()
-  for typed in counts {
+  for at, typed in counts {
+    invariant every defect, _ in defects {
+      any seen in counts[..at] { seen.defect == defect }
+    }
+
     if defects.has(typed.defect) { fail Refusal.counted_twice(typed.defect) }
     defects[typed.defect] = typed.count
   }
 
-  for defect in counted {
-    if not defects.has(defect) { defects[defect] = 0 }
+  for defect, count in defaults {
+    if not defects.has(defect) { defects[defect] = count }
   }
 
   Tally { units, defects }
@@ -178,7 +188,7 @@ fn run(command: Command, this_week: Week) -> Text {
     }
     :tally(week, station, units, counts, options) => {
       storage.update((edit book) => {
-        tally = typed_tally(book.defects_counted(station, week), units, counts)
+        tally = typed_tally(book.default_counts(station, week, options.correct), units, counts)
         book.record(station, week, tally, this_week, options.correct)
       })
 

@@ -260,7 +260,11 @@ test "taking a measure's results out doesn't let it be struck out" with scenario
   with_two_ready_fixes(() => {
     write_file("in.csv", "week,station,units,burr\n2020-W03,weld,1000,n/a\n")
     output_of(
-      each("erase 2020-W03 weld", "tally 2020-W03 weld 0 --correct", "enter in.csv --correct")
+      each(
+        "erase 2020-W03 weld",
+        "tally 2020-W03 weld 0 burr=0 --correct",
+        "enter in.csv --correct",
+      )
     )
     expect_refusal(
       "cancel training",
