@@ -338,6 +338,52 @@ test "a fix is tried, adopted, and caught when it fades" with scenarios {
   })
 }
 
+// Enters the same units and counts for each of these weeks of 2024.
+fn tally_weeks(first: Int, last: Int, rest: Str) {
+  for week in first..=last { output_of("tally 2024-W{week} {rest}") }
+}
+
+test "a fix whose defects turn up at a busier station is under the moves" with scenarios {
+  scenarios.run(main, autostart: false, () => {
+    output_of("init press paint -d burr -d dent")
+    tally_weeks(1, 5, "press 1000 burr=40 dent=40")
+    tally_weeks(1, 5, "paint 5000 burr=10 dent=0")
+    output_of("start 2024-W05 press burr new-die --units 3000")
+    output_of("start 2024-W05 press dent soft-jaws --units 3000")
+    tally_weeks(6, 8, "press 1000 burr=10 dent=10")
+    tally_weeks(6, 8, "paint 5000 burr=40 dent=7")
+    expect output_of("agenda") == """
+      Agenda, with tallies up to 2024-W08
+
+      READY TO BECOME STANDARD
+      * soft-jaws: dent at press
+        soft-jaws began in 2024-W05, and is on trial.
+          Baseline   40.0 per 1,000 (160 in 4,000)
+          Since      10.0 per 1,000 (30 in 3,000), down 75%
+          Untouched  none with enough counts of this defect to compare with
+          Verdict    The defects clearly fell, and have stayed down.
+        To decide: adopt soft-jaws?
+
+      RELAPSES
+        None.
+
+      DEFECTS THAT SEEM TO HAVE MOVED DOWNSTREAM
+      * new-die: burr at press
+        new-die began in 2024-W05, and is on trial.
+          Baseline   40.0 per 1,000 (160 in 4,000)
+          Since      10.0 per 1,000 (30 in 3,000), down 75%
+          Untouched  none with enough counts of this defect to compare with
+          At paint   8.0 per 1,000 (120 in 15,000), up from 2.0
+          Verdict    The defects fell here, but rose further down the line.
+
+      """
+    expect_refusal(
+      "adopt new-die",
+      "new-die can't be adopted. It's on the agenda under: Defects that seem to have moved downstream",
+    )
+  })
+}
+
 // Two fixes that overlap and are ready, so that a few more steps can reach every rule.
 const opening: List<Step> = [
   :tally(:press, 1, :bad, false),
