@@ -216,6 +216,36 @@ test "defects can spread over several later stations" {
   expect first_finding(book).evidence.downstream.moved_to.size == 2
 }
 
+type Hundreds = Int where 1 <= it <= 200
+type Fall = Int where 20 <= it <= 40
+type Arrivals = Int where 0 <= it <= 12
+
+// A later station's hundreds of units a week, and the burrs that it gains each week.
+data Later { hundreds: Hundreds, burrs: Arrivals }
+
+test "a rise is a move just if it's a quarter of the fall, in rate or in burrs a week" (
+  own_hundreds: Hundreds,
+  fall: Fall,
+  weld: Later,
+  paint: Later,
+  more_weeks: Run,
+) {
+  var book = new_book()
+  weeks = 3 + more_weeks
+  tally(edit book, "press", 0, weeks_of(5, 40) + weeks_of(weeks, 40 - fall), 100 * own_hundreds)
+
+  // From none in the baseline, three burrs a week are a clear rise, and fewer may not be.
+  gains = [weld, paint].map(later => if later.burrs < 3 { 0 } else { later.burrs })
+  tally(edit book, "weld", 0, weeks_of(5, 0) + weeks_of(weeks, gains[0]), 100 * weld.hundreds)
+  tally(edit book, "paint", 0, weeks_of(5, 0) + weeks_of(weeks, gains[1]), 100 * paint.hundreds)
+  start(edit book, "die", station: "press", units: 1)
+
+  rises_in_rate = (gains[0] * paint.hundreds + gains[1] * weld.hundreds) * own_hundreds
+  fall_in_rate = fall * weld.hundreds * paint.hundreds
+  is_move = 4 * gains.sum() >= fall or 4 * rises_in_rate >= fall_in_rate
+  expect verdict(book) == if is_move { :moved_downstream } else { :held }
+}
+
 test "a move ends when the later station recovers, and not when it stops counting" {
   expect verdict(jig_book_beside(weeks_of(6, 10), "paint", 5, [30, 30, 30, 5, 5, 5])) == :held
   expect verdict(jig_book_beside(weeks_of(6, 10), "paint", 5, [30, 30, 30])) == :moved_downstream
