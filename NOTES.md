@@ -7,7 +7,6 @@
 - **Can a measure be canceled if its only result was entered by mistake?** No, since that looks just like erasing a result to give another measure sole credit. It can be stopped. So a measure that's started by mistake, for weeks that are already tallied, stays in the book's items for good.
 - **Has a standard relapsed if it slips by less than chance could explain?** No. A fall from 40 to 29 in 1,000 for three weeks, followed by a year at 36, stays under Standards under watch, with the verdict that there's no clear, lasting fall. After a long baseline even a full return can be slow to show: 26 weeks at 10, three at about 5 and eight at 10 again isn't yet a relapse. The alternative is to list any standard that has lost half of its gain, with more false alarms.
 - **Can a defect change its type as it moves downstream?** Only a rise in the same type at a later station is reported.
-- **Do all stations handle about as many units?** A move is sized by rates, and not counts. So if 30 burrs a week leave a station of 1,000 units, and turn up at one of 5,000, that isn't a move.
 - **Should a fix have to beat each untouched station?** They're added together, so an outbreak at one can hide a fall at the rest, and the fix is then offered.
 - **What is an untouched station?** One with no measure on the same defect in place since the baseline began. It counts up to the week in which it gets one. Later stations are included, so a fix that cuts their count just as much is reported as not told apart.
 - **Can a fix be ready with no other station to compare with?** Yes, since many defects happen at only one. The agenda says which comparisons it couldn't make. So measures on the same defect at every station can all be ready, though the whole plant may have improved, or just the first station.
@@ -33,6 +32,7 @@
 - A baseline uses fewer weeks if there aren't enough. With none, `start` needs `--baseline-weeks 0`. Such a measure is never judged, and those that overlap it aren't ready until a whole trial after it's stopped.
 - Untouched stations only show a trend if they had 10 of the defect in the baseline, and 10 would be expected since. A rise there never earns a fix credit.
 - If untouched stations count only some of the weeks, and fell by a quarter in those, the fix has to be a quarter below them in those same weeks too.
+- In sizing a move, a change in defects a week is the change in rate, times that station's average units a week in the weeks behind its later rate. Weeks in which it made nothing, or didn't count the defect, are left out.
 - A relapse or a move is reported even during the trial, and until the latest weeks show that it's over. For a move those are the later station's own latest weeks, as many as make a whole trial there.
 - An item appears once. One that has both a relapse and a move is under Relapses, and shows both.
 - A stopped measure isn't judged. `unstop` puts it on trial, even if it was standard.

@@ -2,13 +2,14 @@
 import ./book { Book }
 import ./measure { Measure, Plan, latest_trial, latest_weeks }
 import ./name { Name }
-import ./rate { Change, Rate, rate_of }
+import ./rate { Change, Rate, rate_of, reaches }
 import ./station { Reading, Station, downstream_of }
 
 // A smaller rise than this share of the fall doesn't explain where the defects went.
 const smallest_share = 0.25
 
-pub data Rise { station: Name, change: Change }
+// `weeks` is how many weeks are behind the later rate.
+pub data Rise { station: Name, change: Change, weeks: Int }
 
 pub data Downstream {
   moved_to: List<Rise>,
@@ -20,16 +21,26 @@ spec fn increase(change: Change) -> F64 {
   F64(now.defects) / F64(now.units) - F64(was.defects) / F64(was.units)
 }
 
-spec fn rise_in(plan: Plan, before: Rate, counted: [Reading], weeks: Int) -> Change? {
+spec fn weekly_increase(change: Change, weeks: Int) -> F64 {
+  increase(change) * (F64(change.after.units) / F64(weeks))
+}
+
+spec fn rise_in(station: Name, plan: Plan, before: Rate, counted: [Reading], weeks: Int) -> Rise? {
+  (trial_weeks, last_weeks) = (latest_weeks(plan, counted), counted.last_items(max(weeks, 0)))
   overall = Change { before, after: rate_of(counted) }
-  trial = Change { before, after: rate_of(latest_weeks(plan, counted)) }
-  lately = Change { before, after: rate_of(counted.last_items(max(weeks, 0))) }
+  trial = Change { before, after: rate_of(trial_weeks) }
+  lately = Change { before, after: rate_of(last_weeks) }
   if not (overall.is_clear_rise() or trial.is_clear_rise() or lately.is_clear_rise()) {
     return none
   }
 
-  change = if lately.is_clear_rise() { lately } else { trial }
-  if increase(change) > 0.0 { change } else { none }
+  rise = if lately.is_clear_rise() {
+    Rise { station, change: lately, weeks: last_weeks.size }
+  } else {
+    Rise { station, change: trial, weeks: trial_weeks.size }
+  }
+
+  if increase(rise.change) > 0.0 { rise } else { none }
 }
 
 // From a station's frozen baseline to its tallies for the weeks of the results.
@@ -42,19 +53,23 @@ spec fn rise_at(
   before = rate_of(measure.baseline.others.get(station.name) else [])
   counted = station.tallied_beside(measure.plan.defect, results)
   if before.units == 0 or counted.size == 0 { return none }
-  Rise { station: station.name, change: try rise_in(measure.plan, before, counted, latest.size) }
+  rise_in(station.name, measure.plan, before, counted, latest.size)
 }
 
-spec fn account_for(rises: [Rise], own: Change) -> Bool {
-  own.is_clear_fall() and rises.sum(rise => increase(rise.change)) >= -increase(own) * 0.25
+spec fn account_for(rises: [Rise], own: Change, weeks: Int) -> Bool {
+  in_rate = rises.sum(rise => increase(rise.change))
+  a_week = rises.sum(rise => weekly_increase(rise.change, rise.weeks))
+  own.is_clear_fall()
+    and (in_rate >= -increase(own) * 0.25 or reaches(a_week, -weekly_increase(own, weeks) * 0.25))
 }
 
-// The rises at later stations, if they add up to a quarter of a clear fall at the measure's own.
+// The rises at later stations, if they add up to a quarter of a clear fall at the measure's own,
+// either in rate or in defects a week.
 pub spec fn moves(book: Book, measure: Measure, results: [Reading], latest: [Reading]) -> [Rise] {
   own = Change { before: rate_of(measure.baseline.own), after: rate_of(results) }
   rises = downstream_of(book.stations, measure.plan.station)
     .filter_map(station => rise_at(station, measure, results, latest))
-  if account_for(rises, own) { rises } else { [] }
+  if account_for(rises, own, results.size) { rises } else { [] }
 }
 
 // `latest` is the end of `results`. A rise has to last into those weeks, so that one that has been
@@ -81,33 +96,47 @@ pub fn Downstream.of(
     counted = station.readings_beside(measure.plan.defect, results)
     if before.units == 0 or counted.is_empty() {
       unchecked.push(station.name)
-    } else if lasting_rise(measure.plan, before, counted, latest.size) is some(change) {
-      rises.push(Rise { station: station.name, change })
+    } else if lasting_rise(station.name, measure.plan, before, counted, latest.size) is some(rise) {
+      rises.push(rise)
     }
   }
 
   own = Change { before: Rate.over(measure.baseline.own), after: Rate.over(results) }
-  Downstream { moved_to: if explain_fall(rises, own) { rises } else { [] }, unchecked }
+  Downstream {
+    moved_to: if explain_fall(rises, own, results.size) { rises } else { [] },
+    unchecked,
+  }
 }
 
 // This goes by the station's own latest weeks. A few of them can show a rise, but it takes a whole
 // trial to show that one is over, so counting little or nothing doesn't end it.
-fn lasting_rise(plan: Plan, before: Rate, counted: [Reading], weeks: Size) -> Change? {
-  claim result == rise_in(plan, before, counted, weeks)
+fn lasting_rise(station: Name, plan: Plan, before: Rate, counted: [Reading], weeks: Size) -> Rise? {
+  claim result == rise_in(station, plan, before, counted, weeks)
 
   overall = Change { before, after: Rate.over(counted) }
-  lately = Change { before, after: Rate.over(counted.last_items(weeks)) }
-  trial = Change { before, after: Rate.over(latest_trial(plan, counted)) }
-  change = if lately.is_clear_rise() { lately } else { trial }
+  last_weeks = counted.last_items(weeks)
+  lately = Change { before, after: Rate.over(last_weeks) }
+  taken = if lately.is_clear_rise() { last_weeks } else { latest_trial(plan, counted) }
+  change = Change { before, after: Rate.over(taken) }
   if (overall.is_clear_rise() or change.is_clear_rise()) and change.rise() > 0.0 {
-    change
+    Rise { station, change, weeks: taken.size }
   } else {
     none
   }
 }
 
-fn explain_fall(rises: [Rise], own: Change) -> Bool {
-  claim result == account_for(rises, own)
+// Rates alone would miss a move to a busier station, and counts alone one to a station that only
+// checks a sample.
+fn explain_fall(rises: [Rise], own: Change, weeks: Size) -> Bool {
+  claim result == account_for(rises, own, weeks)
 
-  own.is_clear_fall() and rises.sum(rise => rise.change.rise()) >= -own.rise() * smallest_share
+  if not own.is_clear_fall() { return false }
+  in_rate = rises.sum(rise => rise.change.rise())
+  a_week = rises.sum(rise => rise.change.weekly_rise(rise.weeks))
+  prove identical(in_rate, rises.sum(rise => increase(rise.change)))
+  prove identical(a_week, rises.sum(rise => weekly_increase(rise.change, rise.weeks)))
+  prove identical(own.rise(), increase(own))
+  prove identical(own.weekly_rise(weeks), weekly_increase(own, weeks))
+  in_rate >= -own.rise() * smallest_share
+    or reaches(a_week, -own.weekly_rise(weeks) * smallest_share)
 }

@@ -216,6 +216,27 @@ test "defects can spread over several later stations" {
   expect first_finding(book).evidence.downstream.moved_to.size == 2
 }
 
+test "a later station's burrs a week go by its output in the weeks behind its later rate" {
+  // It was ten times as busy in the baseline, or in earlier weeks of the trial, as it is now.
+  for (burrs, expected) in [(7, Verdict.held), (8, :moved_downstream)] {
+    var book = new_book()
+    history(edit book, "weld", 40, weeks_of(6, 10))
+    tally(edit book, "paint", 0, weeks_of(11, 0), units: 5000)
+    tally(edit book, "paint", each(0, 4), weeks_of(4, 0), units: 50_000)
+    tally(edit book, "paint", 8, weeks_of(3, burrs), units: 5000)
+    start(edit book, "jig")
+    expect verdict(book) == expected
+  }
+}
+
+test "a later station's burrs a week leave out the weeks that it didn't count" {
+  var book = new_book()
+  history(edit book, "weld", 40, [10, 10, 10])
+  tally(edit book, "paint", 0, weeks_of(5, 0) + [8], units: 5000)
+  start(edit book, "jig")
+  expect verdict(book) == :moved_downstream
+}
+
 type Hundreds = Int where 1 <= it <= 200
 type Fall = Int where 20 <= it <= 40
 type Arrivals = Int where 0 <= it <= 12
