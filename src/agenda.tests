@@ -45,12 +45,17 @@ test "however slight its gain, a standard that's back at its baseline for a mont
   expect standards > 1000
 }
 
-test "a standard that slips too little to be a clear relapse is no longer said to hold" {
+test "a standard that slips too little for a clear rise stops holding, and then is a relapse" {
   var book = jig_book([29, 29, 29])
   adopt(edit book, named("jig"))
-  tally(edit book, "weld", 8, List.filled(50, 36))
+  tally(edit book, "weld", 8, List.filled(5, 36))
   expect sections(book) == [:standard]
   expect items(book)[0].findings[0].verdict == :no_clear_fall
+  for week in 13..60 {
+    tally(edit book, "weld", week, [36])
+    expect sections(book) == [:relapsed]
+    expect items(book)[0].findings[0].evidence.relapse?.since.index == 8
+  }
 }
 
 test "measures that overlap wait for each other's units, and are adopted together" {

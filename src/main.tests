@@ -384,6 +384,50 @@ test "a fix whose defects turn up at a busier station is under the moves" with s
   })
 }
 
+test "a standard that has faded is a relapse from its sixth week, and not its fifth"
+    with scenarios {
+  scenarios.run(main, autostart: false, () => {
+    output_of("init press -d burr -d dent")
+    tally_weeks(1, 5, "press 1000 burr=40 dent=40")
+    output_of("start 2024-W05 press burr new-die --units 3000")
+    output_of("start 2024-W06 press dent soft-jaws --units 3000")
+    tally_weeks(6, 6, "press 1000 burr=29 dent=40")
+    tally_weeks(7, 8, "press 1000 burr=29 dent=29")
+    output_of("adopt new-die")
+    tally_weeks(9, 9, "press 1000 burr=36 dent=29")
+    output_of("adopt soft-jaws")
+    tally_weeks(10, 14, "press 1000 burr=36 dent=36")
+    expect output_of("agenda") == """
+      Agenda, with tallies up to 2024-W14
+
+      READY TO BECOME STANDARD
+        None.
+
+      RELAPSES
+      * new-die: burr at press
+        new-die began in 2024-W05, and is standard.
+          Baseline       40.0 per 1,000 (160 in 4,000)
+          At first       29.0 per 1,000 (87 in 3,000), down 28%
+          From 2024-W09  36.0 per 1,000 (216 in 6,000), down 10%
+          Untouched      none with enough counts of this defect to compare with
+          Verdict        The defects fell, but at least half of that gain has been lost.
+
+      DEFECTS THAT SEEM TO HAVE MOVED DOWNSTREAM
+        None.
+
+      STANDARDS UNDER WATCH
+      * soft-jaws: dent at press
+        soft-jaws began in 2024-W06, and is standard.
+          Baseline   40.0 per 1,000 (160 in 4,000)
+          Since      33.4 per 1,000 (267 in 8,000), down 17%
+          Lately     36.0 per 1,000 (108 in 3,000), down 10%
+          Untouched  none with enough counts of this defect to compare with
+          Verdict    There's no clear, lasting fall of a quarter or more.
+
+      """
+  })
+}
+
 // Two fixes that overlap and are ready, so that a few more steps can reach every rule.
 const opening: List<Step> = [
   :tally(:press, 1, :bad, false),
