@@ -58,6 +58,35 @@ test "a standard that slips too little for a clear rise stops holding, and then 
   }
 }
 
+type Baseline = Int where 8 <= it <= 80
+type Share = Int where 0 <= it <= 100
+type Weeks = Int where 0 <= it <= 30
+
+test "a fix that was ready, and has been most of the way back for two trials, is a relapse" (
+  usual: Baseline,
+  percent_at_first: Share,
+  above_the_least: Share,
+  more_baseline_weeks: Weeks,
+  more_weeks: Weeks,
+  is_adopted: Bool,
+) {
+  // Take the slightest gain that gets it offered, from this share of the baseline down.
+  for low in reverse 0..=usual * percent_at_first / 100 {
+    var book = new_book()
+    tally(edit book, "weld", -40, List.filled(45, usual) + [low, low, low])
+    start(edit book, "jig", baseline_weeks: 4 + more_baseline_weeks)
+    if sections(book) != [:ready] { continue }
+    if is_adopted { adopt(edit book, named("jig")) }
+
+    least = max(3 * usual / 4, (usual + low) / 2) + 1
+    later = least + (usual - least) * above_the_least / 100
+    tally(edit book, "weld", 8, List.filled(6 + more_weeks, later))
+    expect sections(book) == [:relapsed]
+    expect adopt(edit book, named("jig")) fails :not_ready(_, _)
+    return
+  }
+}
+
 test "measures that overlap wait for each other's units, and are adopted together" {
   var book = jig_book([10, 10, 10])
   start(edit book, "training", units: 4000)

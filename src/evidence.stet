@@ -1,7 +1,7 @@
 // What the tallies show about a measure's station and defect since it began.
 import ./book { Book }
 import ./downstream { Downstream, moves }
-import ./measure { Measure, latest_trial, latest_weeks }
+import ./measure { Measure, Plan, latest_trial, latest_weeks }
 import ./rate { Change, Rate, rate_of }
 import ./setback { Setback }
 import ./station { Reading, station_named }
@@ -27,23 +27,31 @@ spec fn is_halfway_back(gain: Change, now: Rate) -> Bool {
     and 2.0 * now.per_unit() >= gain.before.per_unit() + gain.after.per_unit()
 }
 
-// The defects had clearly fallen before this week, and have clearly risen since, at least halfway
-// back to the baseline. Only a whole trial of later weeks can show that that's over.
-spec fn came_back_at(results: [Reading], at: Int, lately: Change) -> Bool {
+// These weeks make two whole trials, and together aren't down a quarter from the baseline.
+spec fn has_faded(plan: Plan, baseline: Rate, weeks: [Reading]) -> Bool {
+  rate_of(weeks).units >= 2 * plan.required_units
+    and weeks.size >= 2 * plan.required_weeks
+    and not Change { before: baseline, after: rate_of(weeks) }.is_down_a_quarter()
+}
+
+// The defects had clearly fallen before this week, and have clearly risen or faded since, at least
+// halfway back to the baseline. Only a whole trial of later weeks can show that that's over.
+spec fn came_back_at(plan: Plan, results: [Reading], at: Int, lately: Change) -> Bool {
   require 0 <= at <= results.size
 
   (earlier, since) = (rate_of(results[..at]), rate_of(results[at..]))
   gain = Change { before: lately.before, after: earlier }
   gain.is_clear_fall()
-    and Change { before: earlier, after: since }.is_clear_rise()
+    and (Change { before: earlier, after: since }.is_clear_rise()
+      or has_faded(plan, lately.before, results[at..]))
     and is_halfway_back(gain, since)
     and (since.units <= lately.after.units
       or not lately.is_clear_fall()
       or is_halfway_back(gain, lately.after))
 }
 
-pub spec fn has_come_back(results: [Reading], lately: Change) -> Bool {
-  any at in 0..results.size { came_back_at(results, at, lately) }
+pub spec fn has_come_back(plan: Plan, results: [Reading], lately: Change) -> Bool {
+  any at in 0..results.size { came_back_at(plan, results, at, lately) }
 }
 
 // Whether it sets the station's tallies since the measure began against the frozen baseline.
@@ -54,7 +62,7 @@ pub spec fn Evidence.follows_from(self, book: Book, measure: Measure) -> Bool {
   own.has_since(plan.defect, plan.started, @results)
     and @overall == Change { before, after: rate_of(@results) }
     and @lately == Change { before, after: rate_of(latest_weeks(plan, @results)) }
-    and (@relapse is not none) == has_come_back(@results, @lately)
+    and (@relapse is not none) == has_come_back(plan, @results, @lately)
     and identical(
       @downstream.moved_to,
       moves(book, measure, @results, latest_weeks(plan, @results)),
@@ -73,7 +81,7 @@ pub fn Evidence.gather(book: Book, measure: Measure) -> Evidence {
   Evidence {
     overall: Change { before, after: Rate.over(results) },
     lately,
-    relapse: find_relapse(results, lately),
+    relapse: find_relapse(measure.plan, results, lately),
     trend: Trend.beside(book, measure, results, downstream.moved_to),
     setback: Setback.behind(book.measures, measure, results),
     downstream,
@@ -83,13 +91,13 @@ pub fn Evidence.gather(book: Book, measure: Measure) -> Evidence {
 
 // Tries each week as the one in which the defects came back, and takes the sharpest. An average
 // over all the weeks would let a long good run hide a relapse for months.
-fn find_relapse(results: [Reading], lately: Change) -> Relapse? {
-  claim (result is not none) == has_come_back(results, lately)
+fn find_relapse(plan: Plan, results: [Reading], lately: Change) -> Relapse? {
+  claim (result is not none) == has_come_back(plan, results, lately)
 
   (baseline, whole) = (lately.before, Rate.over(results))
   var earlier = Rate.over([]), found = List<Relapse>()
   for at, reading in results {
-    invariant found.is_empty() == every tried in 0..at { not came_back_at(results, tried, lately) }
+    invariant found.is_empty() == every tried in 0..at { not came_back_at(plan, results, tried, lately) }
 
     prove earlier == rate_of(results[..at])
     gain = Change { before: baseline, after: earlier }
