@@ -5,7 +5,6 @@
 - **Does a measure that has become standard overlap a later one?** It's taken to, since it's still in place. So does one that was stopped, if the two shared even one week.
 - **May a stop be dated before results that are already in?** It may, since the circle often records things late. But if a measure is said to have stopped before another began, they no longer overlap, and the other is offered alone. That parts even two that were adopted together. The circle's word is taken for the dates. The alternative is to keep together any two that were ever in place together in the book, even if a stop was just entered late.
 - **Can a measure be canceled if its only result was entered by mistake?** No, since that looks just like erasing a result to give another measure sole credit. It can be stopped. So a measure that's started by mistake, for weeks that are already tallied, stays in the book's items for good.
-- **Has a standard relapsed if it slips by less than chance could explain?** No. A fall from 40 to 29 in 1,000 for three weeks, followed by a year at 36, stays under Standards under watch, with the verdict that there's no clear, lasting fall. After a long baseline even a full return can be slow to show: 26 weeks at 10, three at about 5 and eight at 10 again isn't yet a relapse. The alternative is to list any standard that has lost half of its gain, with more false alarms.
 - **Can a defect change its type as it moves downstream?** Only a rise in the same type at a later station is reported.
 - **Should a fix have to beat each untouched station?** They're added together, so an outbreak at one can hide a fall at the rest, and the fix is then offered.
 - **What is an untouched station?** One with no measure on the same defect in place since the baseline began. It counts up to the week in which it gets one. Later stations are included, so a fix that cuts their count just as much is reported as not told apart.
@@ -19,6 +18,7 @@
 5. A relapse is never left off the agenda, even after the fix has become standard.
 6. What we entered is never lost, counted twice or half saved.
 7. Correcting one count never changes another, or a frozen baseline.
+8. A fix that has faded or moved its defects, as README.md describes, is listed as such and can't be adopted.
 
 ## Other rules
 - Weeks run from Monday, and are numbered as in ISO 8601. One that hasn't begun in any time zone is refused.
@@ -32,6 +32,7 @@
 - A baseline uses fewer weeks if there aren't enough. With none, `start` needs `--baseline-weeks 0`. Such a measure is never judged, and those that overlap it aren't ready until a whole trial after it's stopped.
 - Untouched stations only show a trend if they had 10 of the defect in the baseline, and 10 would be expected since. A rise there never earns a fix credit.
 - If untouched stations count only some of the weeks, and fell by a quarter in those, the fix has to be a quarter below them in those same weeks too.
+- Each week is tried as the one in which the defects came back. Of those that make a relapse, it's dated to the one with the sharpest rise.
 - In sizing a move, a change in defects a week is the change in rate, times that station's average units a week in the weeks behind its later rate. Weeks in which it made nothing, or didn't count the defect, are left out.
 - A relapse or a move is reported even during the trial, and until the latest weeks show that it's over. For a move those are the later station's own latest weeks, as many as make a whole trial there.
 - An item appears once. One that has both a relapse and a move is under Relapses, and shows both.

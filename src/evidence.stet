@@ -97,13 +97,20 @@ fn find_relapse(plan: Plan, results: [Reading], lately: Change) -> Relapse? {
   (baseline, whole) = (lately.before, Rate.over(results))
   var earlier = Rate.over([]), found = List<Relapse>()
   for at, reading in results {
-    invariant found.is_empty() == every tried in 0..at { not came_back_at(plan, results, tried, lately) }
+    invariant found.is_empty()
+      == every tried in 0..at { not came_back_at(plan, results, tried, lately) }
 
     prove earlier == rate_of(results[..at])
     gain = Change { before: baseline, after: earlier }
     change = Change { before: earlier, after: whole.minus(earlier) }
     prove change.after == rate_of(results[at..])
-    if gain.is_clear_fall() and change.is_clear_rise() and is_half_lost(gain, change.after) {
+
+    // A short good run may be too little for any later weeks to be a clear rise from it.
+    is_faded = plan.is_enough(change.after.units / 2, (results.size - at) / 2)
+      and not Change { before: baseline, after: change.after }.fell_by_a_quarter()
+    if gain.is_clear_fall()
+        and (change.is_clear_rise() or is_faded)
+        and is_half_lost(gain, change.after) {
       began_earlier = change.after.units > lately.after.units
       is_over = began_earlier and lately.is_clear_fall() and not is_half_lost(gain, lately.after)
       if not is_over { found.push(Relapse { since: reading.week, change }) }

@@ -65,6 +65,24 @@ test "a relapse ends when the defects fall again" {
   expect verdict(jig_book([10, 10, 10, 40, 40, 40, 40, 40, 10, 10, 10])) == :held
 }
 
+test "with no clear rise, a relapse needs twice the required units and twice the weeks" {
+  expect verdict(jig_book(weeks_of(3, 29) + weeks_of(6, 36), units: 3000)) == :relapsed
+  expect verdict(jig_book(weeks_of(3, 29) + weeks_of(6, 36), units: 3001)) == :no_clear_fall
+  expect verdict(jig_book(weeks_of(3, 29) + weeks_of(5, 36), units: 1)) == :no_clear_fall
+}
+
+test "with no clear rise, a relapse has lost half of the gain, and isn't down a quarter" {
+  expect verdict(jig_book(weeks_of(3, 29) + weeks_of(20, 34))) == :no_clear_fall
+  expect verdict(jig_book([19] + weeks_of(6, 30))) == :held
+  expect verdict(jig_book([19] + weeks_of(5, 30) + [31])) == :relapsed
+}
+
+test "a fade ends when the defects fall again" {
+  faded = weeks_of(3, 29) + weeks_of(20, 36)
+  expect verdict(jig_book(faded + [29, 29])) == :relapsed
+  expect verdict(jig_book(faded + [29, 29, 29])) == :no_clear_fall
+}
+
 test "a good average doesn't hold if the latest weeks are poor" {
   expect verdict(jig_book([26, 26, 26, 26, 26, 26, 32, 32, 32])) == :no_clear_fall
 }
