@@ -77,6 +77,10 @@ test "with no clear rise, a relapse has lost half of the gain, and isn't down a 
   expect verdict(jig_book([19] + weeks_of(5, 30) + [31])) == :relapsed
 }
 
+test "losing exactly half of the gain is a relapse" {
+  expect verdict(jig_book(weeks_of(3, 12) + weeks_of(3, 26))) == :relapsed
+}
+
 test "a fade ends when the defects fall again" {
   faded = weeks_of(3, 29) + weeks_of(20, 36)
   expect verdict(jig_book(faded + [29, 29])) == :relapsed
@@ -224,6 +228,14 @@ test "nothing has moved if nothing left, or if the rise is far smaller than the 
   expect verdict(jig_book_beside([40, 40, 40], "paint", 5, [30, 30, 30])) == :no_clear_fall
   expect verdict(jig_book_beside([10, 10, 10], "paint", 0, [7, 7, 7])) == :held
   expect verdict(jig_book_beside([10, 10, 10], "paint", 0, [8, 8, 8])) == :moved_downstream
+}
+
+test "a rise of exactly a quarter of the fall in rate is a move" {
+  var book = new_book()
+  history(edit book, "weld", 40, weeks_of(20, 20))
+  tally(edit book, "paint", -16, weeks_of(21, 2) + weeks_of(20, 4), units: 400)
+  start(edit book, "jig", baseline_weeks: 20)
+  expect verdict(book) == :moved_downstream
 }
 
 test "defects can spread over several later stations" {
