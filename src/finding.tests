@@ -81,6 +81,14 @@ test "losing exactly half of the gain is a relapse" {
   expect verdict(jig_book(weeks_of(3, 12) + weeks_of(3, 26))) == :relapsed
 }
 
+test "whatever the gain, losing half is a relapse, and losing one burr less isn't" {
+  for half in 12..=20 {
+    for (later, expected) in [(40 - half, Verdict.relapsed), (39 - half, Verdict.held)] {
+      expect verdict(jig_book(weeks_of(9, 40 - 2 * half) + weeks_of(3, later))) == expected
+    }
+  }
+}
+
 test "a fade ends when the defects fall again" {
   faded = weeks_of(3, 29) + weeks_of(20, 36)
   expect verdict(jig_book(faded + [29, 29])) == :relapsed
@@ -236,6 +244,23 @@ test "a rise of exactly a quarter of the fall in rate is a move" {
   tally(edit book, "paint", -16, weeks_of(21, 2) + weeks_of(20, 4), units: 400)
   start(edit book, "jig", baseline_weeks: 20)
   expect verdict(book) == :moved_downstream
+}
+
+test "at a station of any size, a quarter of the fall is a move, and one burr less isn't" {
+  // The rate decides at a station with fewer units than weld, and the burrs a week at one with
+  // more.
+  for (units, quarter) in [(200, 2), (400, 4), (500, 5), (1000, 10), (3000, 10), (7000, 10)] {
+    for usual in 0..4 {
+      for (rise, expected) in [(quarter, Verdict.moved_downstream), (quarter - 1, Verdict.held)] {
+        var book = new_book()
+        history(edit book, "weld", 40, weeks_of(40, 0))
+        tally(edit book, "weld", -40, weeks_of(40, 40))
+        tally(edit book, "paint", -40, weeks_of(45, usual) + weeks_of(40, usual + rise), units)
+        start(edit book, "jig", baseline_weeks: 40)
+        expect verdict(book) == expected
+      }
+    }
+  }
 }
 
 test "defects can spread over several later stations" {
