@@ -33,6 +33,7 @@
 - Untouched stations only show a trend if they had 10 of the defect in the baseline, and 10 would be expected since. A rise there never earns a fix credit.
 - If untouched stations count only some of the weeks, and fell by a quarter in those, the fix has to be a quarter below them in those same weeks too.
 - Each week is tried as the one in which the defects came back. Of those that make a relapse, it's dated to the one with the sharpest rise.
+- Exactly half of a gain is enough for a relapse, and exactly a quarter of a fall for a move. Both are compared to 13 digits.
 - In sizing a move, a change in defects a week is the change in rate, times that station's average units a week in the weeks behind its later rate. Weeks in which it made nothing, or didn't count the defect, are left out.
 - A relapse or a move is reported even during the trial, and until the latest weeks show that it's over. For a move those are the later station's own latest weeks, as many as make a whole trial there.
 - An item appears once. One that has both a relapse and a move is under Relapses, and shows both.

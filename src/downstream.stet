@@ -60,7 +60,8 @@ spec fn account_for(rises: [Rise], own: Change, weeks: Int) -> Bool {
   in_rate = rises.sum(rise => increase(rise.change))
   a_week = rises.sum(rise => weekly_increase(rise.change, rise.weeks))
   own.is_clear_fall()
-    and (in_rate >= -increase(own) * 0.25 or reaches(a_week, -weekly_increase(own, weeks) * 0.25))
+    and (reaches(in_rate, -increase(own) * 0.25)
+      or reaches(a_week, -weekly_increase(own, weeks) * 0.25))
 }
 
 // The rises at later stations, if they add up to a quarter of a clear fall at the measure's own,
@@ -137,6 +138,6 @@ fn explain_fall(rises: [Rise], own: Change, weeks: Size) -> Bool {
   prove identical(a_week, rises.sum(rise => weekly_increase(rise.change, rise.weeks)))
   prove identical(own.rise(), increase(own))
   prove identical(own.weekly_rise(weeks), weekly_increase(own, weeks))
-  in_rate >= -own.rise() * smallest_share
+  reaches(in_rate, -own.rise() * smallest_share)
     or reaches(a_week, -own.weekly_rise(weeks) * smallest_share)
 }

@@ -2,7 +2,7 @@
 import ./book { Book }
 import ./downstream { Downstream, moves }
 import ./measure { Measure, Plan, latest_trial, latest_weeks }
-import ./rate { Change, Rate, rate_of }
+import ./rate { Change, Rate, rate_of, reaches }
 import ./setback { Setback }
 import ./station { Reading, station_named }
 import ./untouched { Trend }
@@ -24,7 +24,7 @@ pub data Evidence {
 spec fn is_halfway_back(gain: Change, now: Rate) -> Bool {
   gain.has_units()
     and now.units > 0
-    and 2.0 * now.per_unit() >= gain.before.per_unit() + gain.after.per_unit()
+    and reaches(2.0 * now.per_unit(), gain.before.per_unit() + gain.after.per_unit())
 }
 
 // These weeks make two whole trials, and together aren't down a quarter from the baseline.
@@ -123,5 +123,5 @@ fn find_relapse(plan: Plan, results: [Reading], lately: Change) -> Relapse? {
 }
 
 fn is_half_lost(gain: Change, now: Rate) -> Bool {
-  2.0 * now.per_unit() >= gain.before.per_unit() + gain.after.per_unit()
+  reaches(2.0 * now.per_unit(), gain.before.per_unit() + gain.after.per_unit())
 }

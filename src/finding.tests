@@ -240,8 +240,8 @@ test "nothing has moved if nothing left, or if the rise is far smaller than the 
 
 test "a rise of exactly a quarter of the fall in rate is a move" {
   var book = new_book()
-  history(edit book, "weld", 40, weeks_of(20, 20))
-  tally(edit book, "paint", -16, weeks_of(21, 2) + weeks_of(20, 4), units: 400)
+  tally(edit book, "weld", -16, weeks_of(21, 40) + weeks_of(20, 8))
+  tally(edit book, "paint", -16, weeks_of(21, 5) + weeks_of(20, 9), units: 500)
   start(edit book, "jig", baseline_weeks: 20)
   expect verdict(book) == :moved_downstream
 }
