@@ -428,6 +428,31 @@ test "a standard that has faded is a relapse from its sixth week, and not its fi
   })
 }
 
+// Jig began in 2024-W05 and poster in W06, and they're offered together.
+fn with_jig_and_poster(scene: fn()) {
+  scenarios.run(main, autostart: false, () => {
+    output_of("init press -d burr")
+    tally_weeks(1, 6, "press 1000 burr=40")
+    output_of("start 2024-W05 press burr jig --units 3000")
+    output_of("start 2024-W06 press burr poster --units 3000")
+    tally_weeks(7, 10, "press 1000 burr=10")
+    expect output_of("agenda").contains("To decide: adopt jig + poster?\n")
+    scene()
+  })
+}
+
+test "a mistyped stop doesn't give the other measure sole credit" with scenarios {
+  with_jig_and_poster(() => {
+    expect_refusal(
+      "stop 2024-W05 jig",
+      "jig would no longer overlap poster. If 2024-W05 really was its last week, add --correct",
+    )
+    expect output_of("stop 2024-W05 jig --correct")
+      == "Stopped jig after 2024-W05.\nIt no longer overlaps poster.\n"
+    expect output_of("agenda").contains("To decide: adopt poster?\n")
+  })
+}
+
 // Two fixes that overlap and are ready, so that a few more steps can reach every rule.
 const opening: List<Step> = [
   :tally(:press, 1, :bad, false),
