@@ -2,6 +2,7 @@
 import json { Json }
 import ./measure { Baseline, Measure, Plan, keeps_baselines }
 import ./name { Name }
+import ./overlap { ran_together }
 import ./refusal { Refusal }
 import ./station {
   Count, Station, Tally, downstream_of, keeps_tallies, only_adds_tallies, station_named, tally_at,
@@ -41,6 +42,16 @@ pub spec fn cancels_none_with_results(was: Book, now: Book) -> Bool {
     if was.has_had_results(measure) {
       now.has_had_results(now.measures[at])
         and (measure.status is :canceled or now.measures[at].status is not :canceled)
+    }
+  }
+}
+
+// The named measure still shares a week with each one that it did, and that has had results.
+pub spec fn keeps_overlaps(was: Book, now: Book, name: Name) -> Bool {
+  at = was.measures.find_where(measure => measure.plan.name == name) else return false
+  was.measures.size == now.measures.size and every k, other in was.measures {
+    if ran_together(was.measures[at], other) and was.has_had_results(other) {
+      ran_together(now.measures[at], now.measures[k])
     }
   }
 }

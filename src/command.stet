@@ -18,12 +18,13 @@ pub type Command =
   | sheet                                // print every tally as such a sheet
   // start a countermeasure, and freeze its baseline
   | start(week: Week, station: Name, defect: Name, measure: Name, StartOptions)
-  | agenda                           // print the meeting's agenda
-  | show(measure: Name)              // print a measure's baseline and results, week by week
-  | adopt(measure: Name)             // make a ready fix standard, with any that overlap it
-  | stop(week: Week, measure: Name)  // say that this was a measure's last week
-  | unstop(measure: Name)            // undo a stop that was entered by mistake
-  | cancel(measure: Name)            // strike out a mistaken measure, before it has results
+  | agenda                // print the meeting's agenda
+  | show(measure: Name)   // print a measure's baseline and results, week by week
+  | adopt(measure: Name)  // make a ready fix standard, with any that overlap it
+  // say that this was a measure's last week
+  | stop(week: Week, measure: Name, StopOptions)
+  | unstop(measure: Name)  // undo a stop that was entered by mistake
+  | cancel(measure: Name)  // strike out a mistaken measure, before it has results
 
 pub Command is cli.Cli
 
@@ -57,6 +58,10 @@ pub data StartOptions {
   units: Positive,            // units that have to be made before it's judged
   weeks: Positive = 3,        // weeks that have to be tallied before it's judged
   baseline_weeks: Count = 4,  // earlier weeks to freeze as its baseline
+}
+
+pub data StopOptions {
+  correct: Bool,  // go ahead even if it then no longer overlaps a measure that has had results
 }
 
 pub data DefectCount { defect: Name, count: Count }

@@ -5,7 +5,7 @@ import io
 import json
 import system
 import ./agenda
-import ./book { Book, cancels_none_with_results }
+import ./book { Book, cancels_none_with_results, keeps_overlaps }
 import ./command { Command, DefectCount }
 import ./measure { Baseline, Plan, keeps_baselines }
 import ./name { Name }
@@ -149,10 +149,17 @@ fn run(command: Command, this_week: Week) -> Text {
 
   // Overlaps go by a measure's last week, so that's saved as it was typed.
   claim before storage.save(now) {
-    if command is :stop(week, name) {
+    if command is :stop(week, name, _) {
       any measure in now.measures {
         measure.plan.name == name and measure.status == :stopped(week)
       }
+    }
+  }
+
+  // Only --correct lets a stop part its measure from one that has had results.
+  claim before storage.save(now) {
+    if command is :stop(_, name, options) and not options.correct {
+      last storage.load returned was and keeps_overlaps(was, now, name)
     }
   }
 
@@ -162,7 +169,7 @@ fn run(command: Command, this_week: Week) -> Text {
       now.measures.get(at) is some(kept)
         and (kept.status == measure.status
           or kept.status is :standard
-          or (command is :stop(_, name) | :unstop(name) | :cancel(name)
+          or (command is :stop(_, name, _) | :unstop(name) | :cancel(name)
             and name == measure.plan.name))
     }
   }
@@ -219,7 +226,7 @@ fn run(command: Command, this_week: Week) -> Text {
       saved = storage.update((edit book) => agenda.adopt(edit book, name))
       report.of_adoption(saved, name)
     }
-    :stop(week, name) => {
+    :stop(week, name, _) => {
       storage.update((edit book) => book.stop(name, week, this_week))
       "Stopped {name} after {week}.\n"
     }

@@ -467,10 +467,12 @@ fn expect_like_model(steps: [Step]) {
     output_of("init press weld -d burr")
     var circle = Circle(), printed = ""
     for step in opening + steps {
+      notice = if step is :stop(fix, week, _) { some(circle.stop_notice(fix, week)) } else { none }
       is_accepted = circle.apply(step, printed)
       outcome = run_command(step.command())
       expect outcome.exit_code == if is_accepted { 0 } else { 1 }
       if is_accepted and step is :adopt(fix) { circle.expect_shared_credit(fix, outcome.stdout) }
+      if is_accepted and notice is some(text) { expect outcome.stdout == text }
       expect output_of("sheet") == circle.sheet()
       printed = output_of("agenda")
       circle.expect_fair(printed)
@@ -486,13 +488,35 @@ test "any series of commands keeps the rules" (steps: Steps) with scenarios {
 
 test "the rules are kept through a relapse, a move, and a try at sole credit" with scenarios {
   stories: List<List<Step>> = [
-    [:adopt(:jig), :tally(:press, 4, :bad, false), :stop(:die, 4), :stop(:jig, 4), :unstop(:die)],
+    [
+      :adopt(:jig),
+      :tally(:press, 4, :bad, false),
+      :stop(:die, 4, false),
+      :stop(:jig, 4, false),
+      :unstop(:die),
+    ],
     [:tally(:weld, 3, :bad, false), :adopt(:jig), :erase(:weld, 1), :adopt(:jig)],
     [:erase(:press, 3), :cancel(:die), :tally(:press, 3, :clean, false), :adopt(:jig)],
-    [:stop(:die, 2), :adopt(:jig)],
+    [:stop(:die, 2, false), :adopt(:jig)],
   ]
 
   expect_like_model(stories[each(0..4)])
+}
+
+test "a stop is held to the rules, whether the other measure has results, had them or has none"
+    with scenarios {
+  stories: List<List<Step>> = [
+    [],
+    [:tally(:press, 5, :clean, false)],
+    [:tally(:press, 5, :clean, false), :erase(:press, 5)],
+    [:tally(:press, 5, :clean, false), :tally(:press, 5, :idle, true)],
+    [:tally(:press, 5, :clean, false), :adopt(:oil), :stop(:oil, 4, false), :stop(:jig, 6, false)],
+    [:cancel(:oil), :tally(:press, 5, :clean, false)],
+  ]
+
+  late_start: List<Step> = [:start(:oil, :press, 4, false)]
+  stop = Step.stop(:jig, each(3, 4), each(false, true))
+  expect_like_model(late_start + stories[each(0..6)] + [stop, stop])
 }
 
 test "a book is never replaced, even a damaged one" with scenarios {

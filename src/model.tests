@@ -16,7 +16,7 @@ pub type Step =
   | tally(place: Place, week: WeekNumber, level: Level, is_correction: Bool)
   | erase(place: Place, week: WeekNumber)
   | start(fix: Fix, place: Place, week: WeekNumber, is_long: Bool)
-  | stop(fix: Fix, week: WeekNumber)
+  | stop(fix: Fix, week: WeekNumber, is_correction: Bool)
   | unstop(fix: Fix)
   | cancel(fix: Fix)
   | adopt(fix: Fix)
@@ -35,7 +35,8 @@ pub fn Step.command(self) -> Text {
     :start(fix, place, week, is_long) =>
       "start 2020-W{week} {place.name} burr {fix.name} --units {required_units(is_long)}"
         + " --weeks 1 --baseline-weeks 1"
-    :stop(fix, week) => "stop 2020-W{week} {fix.name}"
+    :stop(fix, week, is_correction) => "stop 2020-W{week} {fix.name}"
+      + if is_correction { " --correct" } else { "" }
     :unstop(fix) => "unstop {fix.name}"
     :cancel(fix) => "cancel {fix.name}"
     :adopt(fix) => "adopt {fix.name}"
@@ -86,6 +87,27 @@ fn Circle.results(self, trial: Trial, place: Place) -> List<Level> {
   @working_weeks(trial.place, trial.began + 1, 6).map(week => @level(place, week))
 }
 
+// Those that have had results, and that would no longer meet `fix` if this were its last week.
+fn Circle.left_behind(self, fix: Fix, week: Int) -> List<Text> {
+  trial = @trials.get(fix) else return []
+  stopped = Trial { ..trial, state: :stopped(week) }
+  var names = List<Text>()
+  for other, rival in @trials {
+    if rival.has_had_results and trial.meets(rival) and not stopped.meets(rival) {
+      names.push(other.name)
+    }
+  }
+
+  names
+}
+
+// What this stop should print, if it's accepted.
+pub fn Circle.stop_notice(self, fix: Fix, week: Int) -> Text {
+  names = @left_behind(fix, week).join(" + ")
+  warning = if names.is_empty() { "" } else { "It no longer overlaps {names}.\n" }
+  "Stopped {fix.name} after 2020-W0{week}.\n{warning}"
+}
+
 // Returns false if the step should be refused. `agenda` is what was printed just before it.
 pub fn Circle.apply(edit self, step: Step, agenda: Str) -> Bool {
   match step {
@@ -105,7 +127,8 @@ pub fn Circle.apply(edit self, step: Step, agenda: Str) -> Bool {
         was_clean_downstream: place is :press and @level(:weld, before) is :clean,
       }
     }
-    :stop(fix, week) => {
+    :stop(fix, week, is_correction) => {
+      if not is_correction and not @left_behind(fix, week).is_empty() { return false }
       edit trial = @trials.get(fix) else return false
       if trial.state is :canceled or week < trial.began { return false }
       trial.state = :stopped(week)
