@@ -3,7 +3,6 @@
 ## Open questions
 - **How many units are "required"?** The spec gives no number, so the circle names one for each measure as it starts, and can't change it afterwards.
 - **Does a measure that has become standard overlap a later one?** It's taken to, since it's still in place. So does one that was stopped, if the two shared even one week.
-- **May a stop be dated before results that are already in?** It may, since the circle often records things late. But if a measure is said to have stopped before another began, they no longer overlap, and the other is offered alone. That parts even two that were adopted together. The circle's word is taken for the dates. The alternative is to keep together any two that were ever in place together in the book, even if a stop was just entered late.
 - **Can a measure be canceled if its only result was entered by mistake?** No, since that looks just like erasing a result to give another measure sole credit. It can be stopped. So a measure that's started by mistake, for weeks that are already tallied, stays in the book's items for good.
 - **Can a defect change its type as it moves downstream?** Only a rise in the same type at a later station is reported.
 - **Should a fix have to beat each untouched station?** They're added together, so an outbreak at one can hide a fall at the rest, and the fix is then offered.
@@ -19,6 +18,7 @@
 6. What we entered is never lost, counted twice or half saved.
 7. Correcting one count never changes another, or a frozen baseline.
 8. A fix that has faded or moved its defects, as README.md describes, is listed as such and can't be adopted.
+9. No stop parts a measure from one that has had results, unless we say `--correct`.
 
 ## Other rules
 - Weeks run from Monday, and are numbered as in ISO 8601. One that hasn't begun in any time zone is refused.
@@ -37,5 +37,6 @@
 - In sizing a move, a change in defects a week is the change in rate, times that station's average units a week in the weeks behind its later rate. Weeks in which it made nothing, or didn't count the defect, are left out.
 - A relapse or a move is reported even during the trial, and until the latest weeks show that it's over. For a move those are the later station's own latest weeks, as many as make a whole trial there.
 - An item appears once. One that has both a relapse and a move is under Relapses, and shows both.
+- A stop may be dated before results that are already in. It needs `--correct` if the measure would no longer share a week with one that it shares a week with now, and that other has had results, even ones since erased or corrected. The refusal names just those others, in the order entered, and so does the second line that `stop --correct` then prints.
 - A stopped measure isn't judged. `unstop` puts it on trial, even if it was standard.
 - A measure can only be canceled if it has never had results, even ones that were since erased or corrected. It then overlaps nothing, but keeps its name and its baseline.

@@ -2,7 +2,7 @@
 import json { Json }
 import ./measure { Baseline, Measure, Plan, keeps_baselines }
 import ./name { Name }
-import ./overlap { ran_together }
+import ./overlap { overlaps, ran_together }
 import ./refusal { Refusal }
 import ./station {
   Count, Station, Tally, downstream_of, keeps_tallies, only_adds_tallies, station_named, tally_at,
@@ -221,13 +221,51 @@ pub fn Book.start(edit self, plan: Plan, baseline_weeks: Count, this_week: Week)
   @measures.push(Measure { plan, baseline, status: :on_trial })
 }
 
-// Stopping a measure again corrects its last week.
-pub fn Book.stop(edit self, name: Name, last_week: Week, this_week: Week) {
+fn Book.has_results(self, plan: Plan) -> Bool {
+  claim if succeeds {
+    result == any week: Week { has_result(@stations, plan, week) }
+  }
+
+  not plan.results(@station(plan.station)).is_empty()
+}
+
+// Stopping a measure again corrects its last week. Returns the measures that it no longer overlaps
+// and that have had results, since those may now get sole credit.
+pub fn Book.stop(
+  edit self,
+  name: Name,
+  last_week: Week,
+  this_week: Week,
+  is_correction: Bool,
+) -> List<Name> {
+  claim if succeeds and not is_correction { keeps_overlaps(old self, self, name) }
+
   check_begun(last_week, this_week)
-  edit measure = @measures[@find_measure(name)]
+  at = @find_measure(name)
+  measure = @measures[at]
   if measure.status is :canceled { fail Refusal.was_canceled(name) }
   if last_week.index < measure.plan.started.index { fail Refusal.stops_too_early(measure.plan) }
-  measure.status = :stopped(last_week)
+
+  stopped = Measure { ..measure, status: :stopped(last_week) }
+  var parted = List<Name>()
+  for k, other in @measures {
+    invariant parted.is_empty() == every seen in @measures[..k] {
+      if ran_together(measure, seen) and @has_had_results(seen) { ran_together(stopped, seen) }
+    }
+
+    if overlaps(measure, other)
+        and not overlaps(stopped, other)
+        and (other.has_withdrawn_results or @has_results(other.plan)) {
+      parted.push(other.plan.name)
+    }
+  }
+
+  if not parted.is_empty() and not is_correction {
+    fail Refusal.ends_overlaps(name, last_week, parted)
+  }
+
+  @measures[at] = stopped
+  parted
 }
 
 pub fn Book.undo_stop(edit self, name: Name) {
@@ -239,8 +277,7 @@ pub fn Book.undo_stop(edit self, name: Name) {
 // Once results are in, canceling one measure would be a way to give another sole credit.
 pub fn Book.cancel(edit self, name: Name) {
   at = @find_measure(name)
-  plan = @measures[at].plan
-  if not plan.results(@station(plan.station)).is_empty() { fail Refusal.has_results(name) }
+  if @has_results(@measures[at].plan) { fail Refusal.has_results(name) }
   if @measures[at].has_withdrawn_results { fail Refusal.had_results(name) }
   @measures[at].status = :canceled
 }

@@ -49,7 +49,7 @@ pub fn start(
 }
 
 pub fn stop(edit book: Book, name: Str, week: Int) {
-  book.stop(named(name), Week { index: week }, today)
+  _ = book.stop(named(name), Week { index: week }, today, false)
 }
 
 // Weld has had 40 burrs a week, starts "jig" in week 4, and then has `later`.

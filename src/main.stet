@@ -226,9 +226,15 @@ fn run(command: Command, this_week: Week) -> Text {
       saved = storage.update((edit book) => agenda.adopt(edit book, name))
       report.of_adoption(saved, name)
     }
-    :stop(week, name, _) => {
-      storage.update((edit book) => book.stop(name, week, this_week))
-      "Stopped {name} after {week}.\n"
+    :stop(week, name, options) => {
+      var parted = List<Name>()
+      storage.update((edit book) => { parted = book.stop(name, week, this_week, options.correct) })
+      var output = "Stopped {name} after {week}.\n"
+      if not parted.is_empty() {
+        output += "It no longer overlaps {Name.join(parted, " + ")}.\n"
+      }
+
+      output
     }
     :unstop(name) => {
       storage.update((edit book) => book.undo_stop(name))

@@ -453,6 +453,32 @@ test "a mistyped stop doesn't give the other measure sole credit" with scenarios
   })
 }
 
+test "a stop names just those with results that it would leave, in the order entered"
+    with scenarios {
+  with_jig_and_poster(() => {
+    for (week, name) in [(8, "oil"), (10, "untried"), (5, "clamp"), (7, "brush")] {
+      output_of("start 2024-W{week} press burr {name} --units 3000")
+    }
+
+    expect output_of("stop 2024-W10 jig --correct") == "Stopped jig after 2024-W10.\n"
+    expect_refusal(
+      "stop 2024-W05 jig",
+      "jig would no longer overlap poster + oil + brush. If 2024-W05 really was its last week,"
+        + " add --correct",
+    )
+    expect_refusal("stop 2024-W04 jig --correct", "jig only began in 2024-W05")
+    expect output_of("stop 2024-W05 jig --correct")
+      == "Stopped jig after 2024-W05.\nIt no longer overlaps poster + oil + brush.\n"
+  })
+}
+
+test "a stop doesn't end an overlap just as the other's first result comes in" with scenarios {
+  with_two_ready_fixes(() => {
+    output_of("start 2020-W03 weld burr oil --units 10")
+    check_concurrent("stop 2020-W02 jig", "tally 2020-W04 weld 1000")
+  })
+}
+
 // Two fixes that overlap and are ready, so that a few more steps can reach every rule.
 const opening: List<Step> = [
   :tally(:press, 1, :bad, false),

@@ -13,13 +13,23 @@ pub spec fn ran_together(a: Measure, b: Measure) -> Bool {
     and any week: Int { ran_in(a, week) and ran_in(b, week) }
 }
 
-fn overlaps(a: Measure, b: Measure) -> Bool {
-  claim if ran_together(a, b) { result }
+pub fn overlaps(a: Measure, b: Measure) -> Bool {
+  claim result == ran_together(a, b)
+
+  later_start = if a.plan.started.index < b.plan.started.index {
+    b.plan.started
+  } else {
+    a.plan.started
+  }
+
+  prove if a.lasts_until(later_start) and b.lasts_until(later_start) {
+    ran_in(a, later_start.index) and ran_in(b, later_start.index)
+  }
 
   a.plan.station == b.plan.station
     and a.plan.defect == b.plan.defect
-    and a.lasts_until(b.plan.started)
-    and b.lasts_until(a.plan.started)
+    and a.lasts_until(later_start)
+    and b.lasts_until(later_start)
 }
 
 // Gives each measure the number of its group.

@@ -21,6 +21,7 @@ pub type Refusal =
   | repeated_row(station: Name, week: Week)
   | no_baseline(Plan)
   | stops_too_early(Plan)
+  | ends_overlaps(measure: Name, last_week: Week, others: List<Name>)
   | was_canceled(measure: Name)
   | not_stopped(measure: Name)
   | has_results(measure: Name)
@@ -51,6 +52,9 @@ pub fn Refusal.message(self) -> Text {
       "{plan.station} has no count of {plan.defect} from before {plan.started}. Enter those weeks"
         + " first, or add --baseline-weeks 0 to record a measure that can never be judged"
     :stops_too_early(plan) => "{plan.name} only began in {plan.started}"
+    :ends_overlaps(measure, last_week, others) =>
+      "{measure} would no longer overlap {Name.join(others, " + ")}. If {last_week} really was its"
+        + " last week, add --correct"
     :was_canceled(measure) => "{measure} was canceled"
     :not_stopped(measure) => "{measure} isn't stopped"
     :has_results(measure) => "{measure} already has results, so it can only be stopped"

@@ -27,7 +27,7 @@ test "a book reads back as it was saved, whatever its names, weeks and counts" (
     }
 
     book.start(plan, 4, last_week) catch :no_baseline(_) { continue }
-    if entry.is_stopped { book.stop(name, last_week, last_week) }
+    if entry.is_stopped { _ = book.stop(name, last_week, last_week, false) }
   }
 
   expect json.decode_saved<Book>(encode(book)) == book
