@@ -1,13 +1,7 @@
 # Notes
 
 ## Open questions
-- **How many units are "required"?** The spec gives no number, so the circle names one for each measure as it starts, and can't change it afterwards.
-- **Does a measure that has become standard overlap a later one?** It's taken to, since it's still in place. So does one that was stopped, if the two shared even one week.
-- **Can a measure be canceled if its only result was entered by mistake?** No, since that looks just like erasing a result to give another measure sole credit. It can be stopped. So a measure that's started by mistake, for weeks that are already tallied, stays in the book's items for good.
-- **Can a defect change its type as it moves downstream?** Only a rise in the same type at a later station is reported.
-- **Should a fix have to beat each untouched station?** They're added together, so an outbreak at one can hide a fall at the rest, and the fix is then offered.
-- **What is an untouched station?** One with no measure on the same defect in place since the baseline began. It counts up to the week in which it gets one. Later stations are included, so a fix that cuts their count just as much is reported as not told apart.
-- **Can a fix be ready with no other station to compare with?** Yes, since many defects happen at only one. The agenda says which comparisons it couldn't make. So measures on the same defect at every station can all be ready, though the whole plant may have improved, or just the first station.
+None.
 
 ## Rules that must always hold
 1. A countermeasure's baseline counts never change once it starts.
@@ -29,14 +23,21 @@
 - In a week's first tally, or one without `--correct`, a defect that `tally` leaves out is zero, unless that week's earlier tally didn't count it.
 - A sheet's cells are separated by whichever comes first of a comma, a semicolon, a tab and a bar.
 - In a sheet, a blank is zero, `n/a` is not counted, and a missing column leaves that defect as it was. One bad row, or two rows for a station's week, refuses the whole sheet.
+- The circle names the required units for each measure as it starts, and can't change them afterwards.
 - A baseline uses fewer weeks if there aren't enough. With none, `start` needs `--baseline-weeks 0`. Such a measure is never judged, and those that overlap it aren't ready until a whole trial after it's stopped.
+- An untouched station is one with no measure on the same defect in place since the baseline began. It counts up to the week in which it gets one. Later stations are included, so a fix that cuts their count just as much is reported as not told apart.
+- A fix has to beat the untouched stations added together, and not each of them.
+- A fix can be ready with no other station to compare with. The agenda says which comparisons it couldn't make.
 - Untouched stations only show a trend if they had 10 of the defect in the baseline, and 10 would be expected since. A rise there never earns a fix credit.
 - If untouched stations count only some of the weeks, and fell by a quarter in those, the fix has to be a quarter below them in those same weeks too.
 - Each week is tried as the one in which the defects came back. Of those that make a relapse, it's dated to the one with the sharpest rise.
 - Exactly half of a gain is enough for a relapse, and exactly a quarter of a fall for a move. Both are compared to 13 digits.
+- Only a rise in the same type of defect at a later station is a move.
 - In sizing a move, a change in defects a week is the change in rate, times that station's average units a week in the weeks behind its later rate. Weeks in which it made nothing, or didn't count the defect, are left out.
 - A relapse or a move is reported even during the trial, and until the latest weeks show that it's over. For a move those are the later station's own latest weeks, as many as make a whole trial there.
 - An item appears once. One that has both a relapse and a move is under Relapses, and shows both.
+- A standard overlaps a later measure, since it's still in place. So does one that was stopped, if the two shared even one week.
 - A stop may be dated before results that are already in. It needs `--correct` if the measure would no longer share a week with one that it shares a week with now, and that other has had results, even ones since erased or corrected. The refusal names just those others, in the order entered, and so does the second line that `stop --correct` then prints.
 - A stopped measure isn't judged. `unstop` puts it on trial, even if it was standard.
-- A measure can only be canceled if it has never had results, even ones that were since erased or corrected. It then overlaps nothing, but keeps its name and its baseline.
+- A measure has results once its station has a working week, after the one in which it began, that counts its defect. That's so even if it had stopped by then.
+- A measure can only be canceled if it has never had results, even ones that were entered by mistake and since erased or corrected. It then overlaps nothing, but keeps its name and its baseline. One that's started by mistake, for weeks that are already tallied, can only be stopped, and stays in the book's items.
