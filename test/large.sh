@@ -26,3 +26,10 @@ done
 test "$("$PROGRAM" agenda | grep -c 'To decide: adopt')" = 9
 test "$("$PROGRAM" show fix1 | grep -c '#')" = $((4 + 19 * 52 - 1))
 test "$("$PROGRAM" sheet | grep -c '')" = 31201
+
+"$PROGRAM" tally 2023-W52 s30 1000000000000 d10=5 --correct > /dev/null
+"$PROGRAM" sheet | tail -n 1 | grep -q ',900000000000,5$'
+
+"$PROGRAM" start 2006-W01 s2 d2 later --units 1 > /dev/null
+"$PROGRAM" stop 2005-W52 fix2 2>&1 | grep -q 'would no longer overlap later'
+test "$("$PROGRAM" stop 2005-W52 fix2 --correct | tail -n 1)" = "It no longer overlaps later."
