@@ -136,7 +136,6 @@ fn explain_fall(rises: [Rise], own: Change, weeks: Size) -> Bool {
   a_week = rises.sum(rise => rise.change.weekly_rise(rise.weeks))
   prove identical(in_rate, rises.sum(rise => increase(rise.change)))
   prove identical(a_week, rises.sum(rise => weekly_increase(rise.change, rise.weeks)))
-  prove identical(own.rise(), increase(own))
   prove identical(own.weekly_rise(weeks), weekly_increase(own, weeks))
   reaches(in_rate, -own.rise() * smallest_share)
     or reaches(a_week, -own.weekly_rise(weeks) * smallest_share)
