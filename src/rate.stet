@@ -57,7 +57,13 @@ pub fn Change.weekly_rise(self, weeks: Int) -> F64 { @rise() * (F64(@after.units
 
 // Whether `amount` is at least `mark`, which isn't negative. Rounding can leave an exact tie a few
 // last digits short, and that still counts.
-pub fn reaches(amount: F64, mark: F64) -> Bool { amount >= mark * (1.0 - 1e-13) }
+pub fn reaches(amount: F64, mark: F64) -> Bool {
+  // A mark comes from whole counts, so one that isn't zero is well within this range.
+  claim if 1e-40 <= mark <= 1e40 and amount >= mark { result }
+  claim if 1e-40 <= mark <= 1e40 and result { amount >= 0.999_999_999_999 * mark }
+
+  amount >= mark * (1.0 - 1e-13)
+}
 
 // How many standard deviations the later count is above what's expected if the rate was only
 // multiplied by `trend`. This is the usual test of two Poisson counts: given their total, the later
