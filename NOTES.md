@@ -1,7 +1,8 @@
 # Notes
 
 ## Open questions
-None.
+- **May a fade's two trials begin with a good week?** They may, since any week can be the one in which the defects came back. So after 40, three weeks at 27 and five at 36 are already a relapse, dated to the last week at 27. That errs toward telling the meeting.
+- **Should a stop need `--correct` if only the stopped measure has had results?** It doesn't, so a stop can still part it from a later measure that has none yet. Rule 9 is read as being about the other measure's results.
 
 ## Rules that must always hold
 1. A countermeasure's baseline counts never change once it starts.
