@@ -1,19 +1,21 @@
 # Notes
 
 ## Open questions
-- **May a fade's two trials begin with a good week?** They may, since any week can be the one in which the defects came back. So after 40, three weeks at 27 and five at 36 are already a relapse, dated to the last week at 27. That errs toward telling the meeting.
-- **Should a stop need `--correct` if only the stopped measure has had results?** It doesn't, so a stop can still part it from a later measure that has none yet. Rule 9 is read as being about the other measure's results.
+- **Is rule 11 about the fall that came before the relapse?** It's read so. Say that one good week is a clear fall, but not beyond the swing, and the weeks after it lose half of that gain. That's no relapse, so the fix can be adopted if all of its weeks together are beyond the swing. Without swing it would have been a relapse.
+- **When does swing alone cause "no clear, lasting fall"?** Only when the rate clearly fell in all, and is still down a quarter lately. A rise that's within the swing keeps the old words, since "The defects fell" would be false. So does a fall within the swing that has since gone.
 
 ## Rules that must always hold
 1. A countermeasure's baseline counts never change once it starts.
 2. No fix is called a success before the required number of units has been made.
 3. Two measures that overlap on the same station and defect are always reported together, and neither gets sole credit.
-4. A fix is never offered as a standard if its defects didn't fall, have come back, or seem to have moved downstream.
+4. A fix is never offered as a standard if its defects didn't fall, have come back, or seem to have moved downstream, even only possibly.
 5. A relapse is never left off the agenda, even after the fix has become standard.
 6. What we entered is never lost, counted twice or half saved.
 7. Correcting one count never changes another, or a frozen baseline.
 8. A fix that has faded or moved its defects, as README.md describes, is listed as such and can't be adopted.
 9. No stop parts a measure from one that has had results, unless we say `--correct`.
+10. A measure's swings never change once it starts, and a preview never changes the book.
+11. Once a fall is beyond the swing, swing never takes its relapse or move off the agenda, or lets that fix be adopted.
 
 ## Other rules
 - Weeks run from Monday, and are numbered as in ISO 8601. One that hasn't begun in any time zone is refused.
@@ -26,19 +28,24 @@
 - In a sheet, a blank is zero, `n/a` is not counted, and a missing column leaves that defect as it was. One bad row, or two rows for a station's week, refuses the whole sheet.
 - The circle names the required units for each measure as it starts, and can't change them afterwards.
 - A baseline uses fewer weeks if there aren't enough. With none, `start` needs `--baseline-weeks 0`. Such a measure is never judged, and those that overlap it aren't ready until a whole trial after it's stopped.
+- A swing's weeks are each station's own, whatever `--baseline-weeks` says. Six or more weeks with no defects are a measured swing of 1.0.
+- A measure's own frozen swing is the one for beating untouched stations, and for excusing an earlier, harmful measure.
+- The fall that `start` says would be clear goes by the required units alone, and not by the required weeks or any untouched station.
 - An untouched station is one with no measure on the same defect in place since the baseline began. It counts up to the week in which it gets one. Later stations are included, so a fix that cuts their count just as much is reported as not told apart.
 - A fix has to beat the untouched stations added together, and not each of them.
 - A fix can be ready with no other station to compare with. The agenda says which comparisons it couldn't make.
 - Untouched stations only show a trend if they had 10 of the defect in the baseline, and 10 would be expected since. A rise there never earns a fix credit.
 - If untouched stations count only some of the weeks, and fell by a quarter in those, the fix has to be a quarter below them in those same weeks too.
-- Each week is tried as the one in which the defects came back. Of those that make a relapse, it's dated to the one with the sharpest rise.
+- Each week is tried as the one in which the defects came back. Of those that make a relapse, even a possible one, it's dated to the one with the sharpest rise. It's only possible if none of them begins a fade or a rise beyond the swing.
+- A fade's two trials may begin with a good week. So after 40, three weeks at 27 and five at 36 are already a relapse, dated to the last week at 27.
 - Exactly half of a gain is enough for a relapse, and exactly a quarter of a fall for a move. Both are compared to 13 digits.
 - Only a rise in the same type of defect at a later station is a move.
+- A move shows every later station that clearly rose, even within its swing, and none of those is untouched. It's only possible unless the rises that are beyond their swings make a move by themselves.
 - In sizing a move, a change in defects a week is the change in rate, times that station's average units a week in the weeks behind its later rate. Weeks in which it made nothing, or didn't count the defect, are left out.
 - A relapse or a move is reported even during the trial, and until the latest weeks show that it's over. For a move those are the later station's own latest weeks, as many as make a whole trial there.
-- An item appears once. One that has both a relapse and a move is under Relapses, and shows both.
+- An item appears once. One that has both a relapse and a move shows both, and its verdict and section go by the first of relapse, move, possible relapse and possible move.
 - A standard overlaps a later measure, since it's still in place. So does one that was stopped, if the two shared even one week.
-- A stop may be dated before results that are already in. It needs `--correct` if the measure would no longer share a week with one that it shares a week with now, and that other has had results, even ones since erased or corrected. The refusal names just those others, in the order entered, and so does the second line that `stop --correct` then prints.
+- A stop may be dated before results that are already in. It needs `--correct` if the measure would no longer share a week with one that it shares a week with now, and that other has had results, even ones since erased or corrected. The stopped measure's own results don't matter, here or in rule 9. The refusal names just those others, in the order entered, and so does the second line that `stop --correct` then prints.
 - A stopped measure isn't judged. `unstop` puts it on trial, even if it was standard.
 - A measure has results once its station has a working week, after the one in which it began, that counts its defect. That's so even if it had stopped by then.
 - A measure can only be canceled if it has never had results, even ones that were entered by mistake and since erased or corrected. It then overlaps nothing, but keeps its name and its baseline. One that's started by mistake, for weeks that are already tallied, can only be stopped, and stays in the book's items.
