@@ -27,6 +27,16 @@ pub fn history(edit book: Book, station: Str, usual: Count, later: [Count]) {
   tally(edit book, station, 5, later)
 }
 
+// Weeks that are `step` below the mean and `step` above it, by turns.
+pub fn swinging(mean: Count, step: Count, weeks: Size) -> List<Count> {
+  List.filled_by(weeks, at => if at % 2 == 0 { mean - step } else { mean + step })
+}
+
+// Enters 26 weeks that swing about `mean` before week 4, and `later` from week 5 on.
+pub fn swinging_history(edit book: Book, station: Str, mean: Count, step: Count, later: [Count]) {
+  tally(edit book, station, -22, swinging(mean, step, 26) + [mean] + later)
+}
+
 pub fn start(
   edit book: Book,
   name: Str,

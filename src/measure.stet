@@ -2,6 +2,7 @@
 import ./name { Name }
 import ./rate { units_in }
 import ./station { Count, Reading, Station, is_in_order, max_count }
+import ./swing { Swing }
 import ./week { Week }
 
 pub type Positive = Int where 1 <= it <= max_count
@@ -20,6 +21,8 @@ pub data Plan {
 pub data Baseline {
   own: List<Reading>,
   others: Map<Name, List<Reading>>,  // The other stations, in the same weeks.
+  swing: Swing? = none,
+  later_swings: Map<Name, Swing> = Map(),  // Those that were measured, further down the line.
 }
 
 // Takes up to `weeks` of the latest readings from before the week in which the measure began.
@@ -47,6 +50,9 @@ pub fn Baseline.freeze(plan: Plan, own: Station, stations: [Station], weeks: Cou
     }
   }
 
+  claim result.swing
+    == if result.own.is_empty() { none } else { Swing.before(own, plan.defect, plan.started) }
+
   earlier = own.readings_before(plan.defect, plan.started)
   latest = earlier.last_items(weeks)
   others = stations.filter_map(station => {
@@ -54,7 +60,21 @@ pub fn Baseline.freeze(plan: Plan, own: Station, stations: [Station], weeks: Cou
     (station.name, station.readings_beside(plan.defect, latest))
   })
 
-  Baseline { own: latest, others: Map.of_pairs(others) }
+  var frozen = Baseline { own: latest, others: Map.of_pairs(others) }
+  if not latest.is_empty() {
+    frozen.swing = Swing.before(own, plan.defect, plan.started)
+    frozen.later_swings = swings_downstream(plan, stations)
+  }
+
+  frozen
+}
+
+fn swings_downstream(plan: Plan, stations: [Station]) -> Map<Name, Swing> {
+  at = stations.find_where(station => station.name == plan.station)
+    else panic("a measure's station is on the line")
+  Map.of_pairs(stations[at + 1..].filter_map(station => {
+    (station.name, try Swing.before(station, plan.defect, plan.started))
+  }))
 }
 
 pub type Status =

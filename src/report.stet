@@ -4,9 +4,10 @@ import ./agenda { Item, Section }
 import ./book { Book }
 import ./evidence { Evidence }
 import ./finding { Finding, Verdict }
-import ./measure { Measure }
+import ./measure { Baseline, Measure }
 import ./name { Name }
 import ./rate { Change, Rate }
+import ./swing { Swing }
 import ./untouched { Trend }
 
 const bar_width = 24
@@ -141,7 +142,7 @@ fn finding_rows(finding: Finding) -> List<List<Text>> {
   var rows = if finding.verdict is :no_baseline {
     List<List<Text>>()
   } else {
-    evidence_rows(evidence)
+    evidence_rows(evidence, finding.measure.baseline)
   }
 
   made = evidence.overall.after.units
@@ -154,8 +155,9 @@ fn finding_rows(finding: Finding) -> List<List<Text>> {
   rows
 }
 
-fn evidence_rows(evidence: Evidence) -> List<List<Text>> {
+fn evidence_rows(evidence: Evidence, frozen: Baseline) -> List<List<Text>> {
   var rows: List<List<Text>> = [["Baseline", rate_text(evidence.overall.before)]]
+  if frozen.swing is some(swing) { rows.push(["Swing", swing_text(swing)]) }
   if evidence.results.is_empty() { return rows }
 
   if evidence.relapse is some(relapse) {
@@ -182,10 +184,12 @@ fn evidence_rows(evidence: Evidence) -> List<List<Text>> {
   }
 
   for rise in evidence.downstream.moved_to {
-    rows.push([
-      "At {rise.station}",
-      "{rate_text(rise.change.after)}, up from {per_thousand(rise.change.before)}",
-    ])
+    var text = "{rate_text(rise.change.after)}, up from {per_thousand(rise.change.before)}"
+    if frozen.later_swings.get(rise.station) is some(swing) {
+      text += ", swing {swing.times_chance().to_fixed(1)}"
+    }
+
+    rows.push(["At {rise.station}", text])
   }
 
   if not evidence.downstream.unchecked.is_empty() {
@@ -196,6 +200,10 @@ fn evidence_rows(evidence: Evidence) -> List<List<Text>> {
   }
 
   rows
+}
+
+fn swing_text(swing: Swing) -> Text {
+  "{swing.times_chance().to_fixed(1)} times chance, over {swing.weeks} weeks"
 }
 
 fn trend_text(trend: Trend, overall: Change) -> Text {

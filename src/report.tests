@@ -1,4 +1,6 @@
-import ./helpers { jig_book, jig_book_beside, named, new_book, start, stop, tally }
+import ./helpers {
+  history, jig_book, jig_book_beside, named, new_book, start, stop, swinging_history, tally,
+}
 import ./station { Count }
 
 test "an empty book still has the three main headings" {
@@ -79,6 +81,19 @@ test "a move says where to, and an unfinished trial says how far it has got" {
   text = of_agenda(jig_book_beside([10], "paint", 5, [30]))
   expect text.contains("At paint   30.0 per 1,000 (30 in 1,000), up from 5.0\n")
   expect text.contains("Trial      1,000 of 3,000 units, and 1 of 3 weeks\n")
+}
+
+test "a swing is shown where it was measured, even before any results" {
+  var book = new_book()
+  swinging_history(edit book, "press", 100, 14, [])
+  history(edit book, "weld", 0, [40])
+  swinging_history(edit book, "paint", 25, 6, [80])
+  start(edit book, "die", station: "press")
+  expect of_agenda(book).contains("(400 in 4,000)\n    Swing     2.5 times chance, over 26 weeks\n")
+
+  tally(edit book, "press", 5, [10])
+  expect of_agenda(book).contains("(40 in 1,000), up from 0.0\n")
+  expect of_agenda(book).contains("(80 in 1,000), up from 25.0, swing 2.1\n")
 }
 
 test "a measure is shown with its frozen weeks, and with those that overlap it" {

@@ -1,3 +1,4 @@
+import ./helpers { new_book, start, swinging_history }
 import ./measure { Plan, Positive }
 import ./name { Name }
 import ./station { Count, Tally }
@@ -30,5 +31,12 @@ test "a book reads back as it was saved, whatever its names, weeks and counts" (
     if entry.is_stopped { _ = book.stop(name, last_week, last_week, false) }
   }
 
+  expect json.decode_saved<Book>(encode(book)) == book
+}
+
+test "a measure's swings read back as they were saved" {
+  var book = new_book()
+  for station in ["weld", "paint"] { swinging_history(edit book, station, 100, 14, []) }
+  start(edit book, "jig")
   expect json.decode_saved<Book>(encode(book)) == book
 }
