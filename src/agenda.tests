@@ -1,4 +1,6 @@
-import ./helpers { history, jig_book, jig_book_beside, named, new_book, start, stop, tally }
+import ./helpers {
+  history, jig_book, jig_book_beside, named, new_book, start, stop, swinging_book, tally,
+}
 import ./measure { Status }
 
 fn sections(book: Book) -> List<Section> { items(book).map(item => item.section) }
@@ -10,6 +12,7 @@ test "a lone measure goes where its verdict says, and is only adopted if it's re
     (jig_book([10, 10, 40]), Section.relapsed),
     (jig_book([40, 40, 40]), Section.not_working),
     (jig_book([80, 80, 80]), Section.not_working),
+    (swinging_book([70, 70, 70]), Section.not_working),
     (jig_book_beside([10, 10, 10], "paint", 5, [30, 30, 30]), Section.moved),
     (jig_book_beside([10, 10, 10], "press", 40, [10, 10, 10]), Section.confounded),
   ] {

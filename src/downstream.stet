@@ -65,12 +65,13 @@ spec fn account_for(rises: [Rise], own: Change, weeks: Int) -> Bool {
 }
 
 // The rises at later stations, if they add up to a quarter of a clear fall at the measure's own,
-// either in rate or in defects a week.
+// either in rate or in defects a week, and that fall is beyond the swing.
 pub spec fn moves(book: Book, measure: Measure, results: [Reading], latest: [Reading]) -> [Rise] {
   own = Change { before: rate_of(measure.baseline.own), after: rate_of(results) }
   rises = downstream_of(book.stations, measure.plan.station)
     .filter_map(station => rise_at(station, measure, results, latest))
-  if account_for(rises, own, results.size) { rises } else { [] }
+  is_move = own.is_fall_beyond(measure.baseline.swing) and account_for(rises, own, results.size)
+  if is_move { rises } else { [] }
 }
 
 // `latest` is the end of `results`. A rise has to last into those weeks, so that one that has been
@@ -103,10 +104,8 @@ pub fn Downstream.of(
   }
 
   own = Change { before: Rate.over(measure.baseline.own), after: Rate.over(results) }
-  Downstream {
-    moved_to: if explain_fall(rises, own, results.size) { rises } else { [] },
-    unchecked,
-  }
+  is_move = own.is_fall_beyond(measure.baseline.swing) and explain_fall(rises, own, results.size)
+  Downstream { moved_to: if is_move { rises } else { [] }, unchecked }
 }
 
 // This goes by the station's own latest weeks. A few of them can show a rise, but it takes a whole

@@ -5,6 +5,7 @@ import ./measure { Measure, Plan, latest_trial, latest_weeks }
 import ./rate { Change, Rate, rate_of, reaches }
 import ./setback { Setback }
 import ./station { Reading, station_named }
+import ./swing { Swing }
 import ./untouched { Trend }
 import ./week { Week }
 
@@ -50,8 +51,22 @@ spec fn came_back_at(plan: Plan, results: [Reading], at: Int, lately: Change) ->
       or is_halfway_back(gain, lately.after))
 }
 
-pub spec fn has_come_back(plan: Plan, results: [Reading], lately: Change) -> Bool {
-  any at in 0..results.size { came_back_at(plan, results, at, lately) }
+// All that swing asks of a relapse is that the fall before it was beyond the swing.
+spec fn relapsed_at(
+  plan: Plan,
+  results: [Reading],
+  at: Int,
+  lately: Change,
+  swing: Swing?,
+) -> Bool {
+  require 0 <= at <= results.size
+
+  came_back_at(plan, results, at, lately)
+    and Change { before: lately.before, after: rate_of(results[..at]) }.is_fall_beyond(swing)
+}
+
+pub spec fn has_come_back(plan: Plan, results: [Reading], lately: Change, swing: Swing?) -> Bool {
+  any at in 0..results.size { relapsed_at(plan, results, at, lately, swing) }
 }
 
 // Whether it sets the station's tallies since the measure began against the frozen baseline.
@@ -62,7 +77,7 @@ pub spec fn Evidence.follows_from(self, book: Book, measure: Measure) -> Bool {
   own.has_since(plan.defect, plan.started, @results)
     and @overall == Change { before, after: rate_of(@results) }
     and @lately == Change { before, after: rate_of(latest_weeks(plan, @results)) }
-    and (@relapse is not none) == has_come_back(plan, @results, @lately)
+    and (@relapse is not none) == has_come_back(plan, @results, @lately, measure.baseline.swing)
     and identical(
       @downstream.moved_to,
       moves(book, measure, @results, latest_weeks(plan, @results)),
@@ -81,7 +96,7 @@ pub fn Evidence.gather(book: Book, measure: Measure) -> Evidence {
   Evidence {
     overall: Change { before, after: Rate.over(results) },
     lately,
-    relapse: find_relapse(measure.plan, results, lately),
+    relapse: find_relapse(measure.plan, results, lately, measure.baseline.swing),
     trend: Trend.beside(book, measure, results, downstream.moved_to),
     setback: Setback.behind(book.measures, measure, results),
     downstream,
@@ -91,14 +106,14 @@ pub fn Evidence.gather(book: Book, measure: Measure) -> Evidence {
 
 // Tries each week as the one in which the defects came back, and takes the sharpest. An average
 // over all the weeks would let a long good run hide a relapse for months.
-fn find_relapse(plan: Plan, results: [Reading], lately: Change) -> Relapse? {
-  claim (result is not none) == has_come_back(plan, results, lately)
+fn find_relapse(plan: Plan, results: [Reading], lately: Change, swing: Swing?) -> Relapse? {
+  claim (result is not none) == has_come_back(plan, results, lately, swing)
 
   (baseline, whole) = (lately.before, Rate.over(results))
   var earlier = Rate.over([]), found = List<Relapse>()
   for at, reading in results {
     invariant found.is_empty()
-      == every tried in 0..at { not came_back_at(plan, results, tried, lately) }
+      == every tried in 0..at { not relapsed_at(plan, results, tried, lately, swing) }
 
     prove earlier == rate_of(results[..at])
     gain = Change { before: baseline, after: earlier }
@@ -108,7 +123,7 @@ fn find_relapse(plan: Plan, results: [Reading], lately: Change) -> Relapse? {
     // A short good run may be too little for any later weeks to be a clear rise from it.
     is_faded = plan.is_enough(change.after.units / 2, (results.size - at) / 2)
       and not Change { before: baseline, after: change.after }.fell_by_a_quarter()
-    if gain.is_clear_fall()
+    if gain.is_fall_beyond(swing)
         and (change.is_clear_rise() or is_faded)
         and is_half_lost(gain, change.after) {
       began_earlier = change.after.units > lately.after.units

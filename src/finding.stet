@@ -3,6 +3,7 @@ import ./book { Book }
 import ./evidence { Evidence }
 import ./measure { Measure, Plan, is_whole_trial }
 import ./rate { Rate }
+import ./swing { Swing }
 import ./week { Week }
 
 pub type Verdict =
@@ -13,6 +14,7 @@ pub type Verdict =
   | too_early
   | worse
   | no_clear_fall
+  | within_swing
   | fell_elsewhere_too
   | follows_setback
   | held
@@ -48,14 +50,16 @@ fn decide(measure: Measure, evidence: Evidence) -> Verdict {
     return :too_early
   }
 
-  if evidence.overall.is_clear_rise() { return :worse }
+  swing = measure.baseline.swing
+  if evidence.overall.is_rise_beyond(swing) { return :worse }
   if not evidence.overall.is_clear_fall() or not evidence.lately.fell_by_a_quarter() {
     return :no_clear_fall
   }
 
+  if not evidence.overall.is_fall_beyond(swing) { return :within_swing }
   if evidence.trend is some(trend)
       and trend.factor < 1.0
-      and (trend.was_only_matched() or not evidence.overall.beats(trend.factor)) {
+      and (trend.was_only_matched() or not evidence.overall.beats(trend.factor, swing)) {
     return :fell_elsewhere_too
   }
 
@@ -84,13 +88,14 @@ pub spec fn supports(evidence: Evidence, book: Book, measure: Measure) -> Bool {
     and has_required_units(book, measure.plan)
     and is_whole_trial(measure.plan, evidence.results)
     and is_sound(evidence)
+    and evidence.overall.is_fall_beyond(measure.baseline.swing)
 }
 
-spec fn beats_any_trend(evidence: Evidence) -> Bool {
+spec fn beats_any_trend(evidence: Evidence, swing: Swing?) -> Bool {
   trend = evidence.trend else return true
   not (trend.factor < 1.0)
     or (evidence.overall.has_units()
-      and evidence.overall.beats(trend.factor)
+      and evidence.overall.beats(trend.factor, swing)
       and not trend.was_only_matched())
 }
 
@@ -113,8 +118,7 @@ pub fn Finding.of(book: Book, measure: Measure) -> Finding {
     (result.verdict is :held)
       == (measure.status is :on_trial | :standard
         and supports(result.evidence, book, measure)
-        and result.evidence.overall.is_clear_fall()
-        and beats_any_trend(result.evidence)
+        and beats_any_trend(result.evidence, measure.baseline.swing)
         and result.evidence.setback is none)
   }
 

@@ -1,5 +1,8 @@
 import random
-import ./helpers { history, jig_book, jig_book_beside, new_book, start, stop, tally }
+import ./helpers {
+  history, jig_book, jig_book_beside, new_book, start, stop, swinging, swinging_book,
+  swinging_book_beside, tally,
+}
 import ./station { Count }
 
 fn first_finding(book: Book) -> Finding { Finding.of(book, book.measures[0]) }
@@ -371,6 +374,63 @@ test "a good run doesn't hide a move to a station that only checks a sample" {
 test "a station that the defects moved to isn't untouched" {
   expect first_finding(jig_book_beside([10, 10, 10], "paint", 5, [30, 30, 30])).evidence.trend
     is none
+}
+
+test "a fall only holds if it's beyond the swing" {
+  expect verdict(swinging_book(weeks_of(3, 60))) == :held
+  expect verdict(swinging_book(weeks_of(3, each(61, 75)))) == :within_swing
+  expect verdict(swinging_book(weeks_of(2, 61))) == :too_early
+}
+
+test "swing isn't blamed for a fall that's too small, or that didn't last" {
+  expect verdict(swinging_book(weeks_of(3, 76))) == :no_clear_fall
+  expect verdict(swinging_book(weeks_of(3, 65) + weeks_of(3, 80))) == :no_clear_fall
+}
+
+test "a rise within the swing is neither worse nor a fall" {
+  expect verdict(swinging_book(weeks_of(3, each(125, 149)))) == :no_clear_fall
+  expect verdict(swinging_book(weeks_of(3, 150))) == :worse
+}
+
+test "a fix has to beat the untouched stations by more than its own swing" {
+  step = each(0, 40)
+  expect verdict(swinging_book_beside([50, 50, 50], "press", step, [40, 40, 40]))
+    == :fell_elsewhere_too
+  expect verdict(swinging_book_beside([40, 40, 40], "press", step, [40, 40, 40])) == :held
+}
+
+test "only a fall that's beyond the swing can relapse, fade or move" {
+  expect verdict(swinging_book(weeks_of(3, 61) + weeks_of(each(3, 6), 110))) == :no_clear_fall
+  expect verdict(swinging_book(weeks_of(3, 60) + weeks_of(each(3, 6), 110))) == :relapsed
+  expect verdict(swinging_book_beside([61, 61, 61], "paint", 0, [90, 90, 90])) == :within_swing
+  expect verdict(swinging_book_beside([60, 60, 60], "paint", 0, [90, 90, 90])) == :moved_downstream
+}
+
+test "a relapse is over after a clear fall, even one that's within the swing" {
+  relapse = weeks_of(6, 50) + weeks_of(6, 110)
+  expect verdict(swinging_book(relapse + [70, 70])) == :relapsed
+  expect verdict(swinging_book(relapse + [70, 70, 70])) == :no_clear_fall
+}
+
+// "Oil" runs from week -6, and clearly takes weld from 100 burrs a week to 130, though that's
+// within the swing. The jig starts in week 4.
+fn after_harm(last_week_of_oil: Int, later: [Count]) -> Verdict {
+  var book = new_book()
+  tally(edit book, "weld", -32, swinging(100, 20, 26) + swinging(130, 20, 11) + later)
+  start(edit book, "oil", -6)
+  stop(edit book, "oil", last_week_of_oil)
+  start(edit book, "jig")
+  Finding.of(book, book.measures[1]).verdict
+}
+
+test "harm counts within the swing, but only a fall beyond it excuses that" {
+  // The rate is clearly below oil's own baseline.
+  expect after_harm(3, weeks_of(9, 70)) == :follows_setback
+  expect after_harm(3, weeks_of(9, 50)) == :held
+
+  // It clearly fell while oil still ran.
+  expect after_harm(5, weeks_of(30, 76)) == :follows_setback
+  expect after_harm(13, weeks_of(30, 76)) == :held
 }
 
 // A Poisson count, by Knuth's method.

@@ -78,3 +78,20 @@ pub fn jig_book_beside(later: [Count], other: Str, usual: Count, other_later: [C
   start(edit book, "jig")
   book
 }
+
+// Weld has had 100 burrs a week with a swing of 2.5, starts "jig" in week 4, and then has `later`.
+pub fn swinging_book(later: [Count]) -> Book {
+  var book = new_book()
+  swinging_history(edit book, "weld", 100, 14, later)
+  start(edit book, "jig")
+  book
+}
+
+// The same, with a station that has swung by `step` about 50 burrs a week.
+pub fn swinging_book_beside(later: [Count], other: Str, step: Count, other_later: [Count]) -> Book {
+  var book = new_book()
+  swinging_history(edit book, "weld", 100, 14, later)
+  swinging_history(edit book, other, 50, step, other_later)
+  start(edit book, "jig")
+  book
+}

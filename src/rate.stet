@@ -1,5 +1,6 @@
 // Defect rates, and whether two of them differ by more than chance would explain.
 import ./station { Reading }
+import ./swing { Swing }
 
 // Enough for the largest Count in each of the calendar's weeks.
 const max_total = 1_000_000_000_000_000_000
@@ -9,6 +10,11 @@ pub type Total = Int where 0 <= it <= max_total
 // A score this high comes by chance about once in 100 looks. The usual 1 in 20 would be too lax,
 // since the circle looks again every week.
 const clear_score = 2.33
+
+// The score that a change needs to be beyond a station's swing. One that's unmeasured acts as 1.0.
+fn score_beyond(swing: Swing?) -> F64 {
+  if swing is some(measured) { clear_score * measured.times_chance() } else { clear_score }
+}
 
 pub data Rate { defects: Total, units: Total }
 
@@ -101,13 +107,21 @@ pub fn Change.is_clear_fall(self) -> Bool {
   @before.defects > 0 and @fell_by_a_quarter() and @score() <= -clear_score
 }
 
-// Whether it's still a clear fall from where `trend` alone would have taken the rate.
-pub fn Change.beats(self, trend: F64) -> Bool {
-  @score(trend) <= -clear_score and @after.per_unit() <= 0.75 * trend * @before.per_unit()
+pub fn Change.is_fall_beyond(self, swing: Swing?) -> Bool {
+  @is_clear_fall() and @score() <= -score_beyond(swing)
+}
+
+// Whether it's still such a fall from where `trend` alone would have taken the rate.
+pub fn Change.beats(self, trend: F64, swing: Swing?) -> Bool {
+  @score(trend) <= -score_beyond(swing) and @after.per_unit() <= 0.75 * trend * @before.per_unit()
 }
 
 pub fn Change.is_clear_rise(self) -> Bool {
   claim if result { @has_units() }
 
   @score() >= clear_score
+}
+
+pub fn Change.is_rise_beyond(self, swing: Swing?) -> Bool {
+  @is_clear_rise() and @score() >= score_beyond(swing)
 }

@@ -16,9 +16,31 @@ test "a fall has to be both large and beyond chance" {
 }
 
 test "a fall doesn't beat a trend that's nearly as steep" {
-  expect change(400, 100).beats(0.5)
-  expect not change(400, 100).beats(each(0.3, 0.25, 0.1, 0.0))
-  expect not change(400, 0).beats(0.0)
+  expect change(400, 100).beats(0.5, none)
+  expect not change(400, 100).beats(each(0.3, 0.25, 0.1, 0.0), none)
+  expect not change(400, 0).beats(0.0, none)
+}
+
+test "a change is beyond the swing at 2.33 standard deviations times that swing" {
+  // These score 4.00, which is 2.33 × 1.717.
+  for (tenths, expected) in [(10, true), (17, true), (18, false)] {
+    swing = Swing { tenths, weeks: 26 }
+    expect change(72, 31).is_fall_beyond(swing) == expected
+    expect change(31, 72).is_rise_beyond(swing) == expected
+    expect change(72, 31).beats(1.0, swing) == expected
+  }
+}
+
+test "an unmeasured swing, or one of 1.0, asks no more than chance does" {
+  for before in 0..60 {
+    for after in 0..60 {
+      counted = change(before, after)
+      for swing in [none, some(Swing { tenths: 10, weeks: 6 })] {
+        expect counted.is_fall_beyond(swing) == counted.is_clear_fall()
+        expect counted.is_rise_beyond(swing) == counted.is_clear_rise()
+      }
+    }
+  }
 }
 
 test "no defects, or no units, show nothing" {

@@ -132,6 +132,7 @@ table sentence(verdict: Verdict) -> Str {
   :too_early          => "It's too early to say."
   :worse              => "The defects have clearly risen."
   :no_clear_fall      => "There's no clear, lasting fall of a quarter or more."
+  :within_swing       => "The defects fell, but not beyond the ordinary swing."
   :fell_elsewhere_too => "The defects fell, but not clearly more than at untouched stations."
   :follows_setback    => "The defects fell, but perhaps only because another measure stopped."
   :held               => "The defects clearly fell, and have stayed down."
