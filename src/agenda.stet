@@ -1,7 +1,7 @@
 // Sorts the measures into the meeting's items, and lets the circle adopt those that are ready.
 import ./book { Book }
 import ./evidence { Evidence }
-import ./finding { Finding, has_required_units, has_trial_after, supports }
+import ./finding { Finding, bad_news, has_required_units, has_trial_after, supports }
 import ./measure { Measure }
 import ./name { Name }
 import ./overlap { ran_together }
@@ -12,6 +12,7 @@ pub table Section | title: Str {
   ready           | "Ready to become standard"
   relapsed        | "Relapses"
   moved           | "Defects that seem to have moved downstream"
+  possible        | "Possible relapses and moves"
   confounded      | "Cannot be told apart from another change"
   not_working     | "Not shown to work"
   waiting         | "Not judged yet"
@@ -34,12 +35,16 @@ fn section_for(findings: [Finding]) -> Section {
             }
           }
         } else {
-          finding.verdict is not :relapsed | :moved_downstream
+          not finding.verdict.is_bad_news()
         }
       })
 
   if findings.any(finding => finding.verdict is :relapsed) { return :relapsed }
   if findings.any(finding => finding.verdict is :moved_downstream) { return :moved }
+  if findings.any(finding => finding.verdict is :possibly_relapsed | :possibly_moved) {
+    return :possible
+  }
+
   if not findings.any(finding => finding.measure.is_in_place()) { return :closed }
   if not findings.any(finding => finding.is_on_trial()) { return :standard }
   if findings.any(finding => findings.any(other => finding.leans_on(other.measure))) {
@@ -62,12 +67,12 @@ pub spec fn Item.reports(self, book: Book, at: Int) -> Bool {
 }
 
 spec fn shows_bad_news(section: Section, finding: Finding) -> Bool {
-  if finding.measure.status is not :on_trial | :standard { return true }
-  if finding.evidence.relapse is not none {
-    return finding.verdict is :relapsed and section is :relapsed
+  worst = bad_news(finding.measure, finding.evidence) else return true
+  finding.verdict == worst and match worst {
+    :relapsed => section is :relapsed
+    :moved_downstream => section is :relapsed | :moved
+    else => section is :relapsed | :moved | :possible
   }
-
-  finding.evidence.downstream.moved_to.is_empty() or section is :relapsed | :moved
 }
 
 // Weeks that it shared with a measure that has since stopped don't earn it a place by itself.

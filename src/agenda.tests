@@ -1,7 +1,9 @@
 import ./helpers {
-  history, jig_book, jig_book_beside, named, new_book, start, stop, swinging_book, tally,
+  history, jig_book, jig_book_beside, named, new_book, start, stop, swinging_book,
+  swinging_book_beside, swinging_history, tally,
 }
 import ./measure { Status }
+import ./rate { Change }
 
 fn sections(book: Book) -> List<Section> { items(book).map(item => item.section) }
 fn statuses(book: Book) -> List<Status> { book.measures.map(measure => measure.status) }
@@ -13,6 +15,8 @@ test "a lone measure goes where its verdict says, and is only adopted if it's re
     (jig_book([40, 40, 40]), Section.not_working),
     (jig_book([80, 80, 80]), Section.not_working),
     (swinging_book([70, 70, 70]), Section.not_working),
+    (swinging_book([40, 80]), Section.possible),
+    (swinging_book_beside([40, 40, 40], "paint", 10, [70, 70, 70]), Section.possible),
     (jig_book_beside([10, 10, 10], "paint", 5, [30, 30, 30]), Section.moved),
     (jig_book_beside([10, 10, 10], "press", 40, [10, 10, 10]), Section.confounded),
   ] {
@@ -29,6 +33,66 @@ test "a standard is still watched for a relapse" {
   expect sections(book) == [:standard]
   tally(edit book, "weld", 8, [40])
   expect sections(book) == [:relapsed]
+}
+
+test "a standard's possible relapse holds back a fix that overlaps it, and gives way to worse" {
+  var book = swinging_book([50, 50, 50])
+  adopt(edit book, named("jig"))
+  tally(edit book, "weld", 8, [80, 80, 80])
+  expect sections(book) == [:possible]
+
+  tally(edit book, "weld", -27, List.filled(5, 400))
+  start(edit book, "clamp", -23)
+  expect items(book)[0].findings[1].verdict == :held
+  expect sections(book) == [:possible]
+  expect adopt(edit book, named("clamp")) fails :not_ready(_, _)
+
+  tally(edit book, "weld", 11, [150])
+  expect sections(book) == [:relapsed]
+}
+
+type Burrs = Int where 0 <= it <= 130
+type Step = Int where 0 <= it <= 30
+data Stretch { burrs: Burrs, at_paint: Burrs, more_weeks: FewWeeks }
+type Stretches = List<Stretch> where it.size <= 3
+
+// The same weeks are judged with their swings, and with none, as for a measure from an older book.
+test "once a fall is beyond the swing, swing hides no relapse or move" (
+  step: Step,
+  at_first: Stretch,
+  later: Stretches,
+) {
+  var book = new_book()
+  swinging_history(edit book, "weld", 100, 14, [])
+  swinging_history(edit book, "paint", 50, step, [])
+  start(edit book, "jig")
+  jig = book.measures[0]
+  var older = copy jig
+  older.baseline.swing = none
+  older.baseline.later_swings = Map()
+
+  var week = 5
+  for stretch in [Stretch { ..at_first, burrs: at_first.burrs / 4 }] + later {
+    tally(edit book, "weld", week, List.filled(1 + stretch.more_weeks, stretch.burrs))
+    tally(edit book, "paint", week, List.filled(1 + stretch.more_weeks, stretch.at_paint))
+    week += 1 + stretch.more_weeks
+
+    (now, was) = (Finding.of(book, jig).evidence, Finding.of(book, older))
+    expect was.verdict is not :possibly_relapsed | :possibly_moved | :within_swing
+    has_relapsed = was.evidence.relapse is some(relapse)
+      and Change { ..now.overall, after: relapse.change.before }.is_fall_beyond(jig.baseline.swing)
+    has_moved = not was.evidence.downstream.moved_to.is_empty()
+      and now.overall.is_fall_beyond(jig.baseline.swing)
+    if has_relapsed { expect now.relapse?.since == was.evidence.relapse?.since }
+    if has_moved {
+      expect now.downstream.moved_to == was.evidence.downstream.moved_to
+    }
+
+    if has_relapsed or has_moved {
+      expect sections(book) is [:relapsed | :moved | :possible]
+      expect adopt(edit book, named("jig")) fails :not_ready(_, _)
+    }
+  }
 }
 
 test "however slight its gain, a standard that's back at its baseline for a month has relapsed" {

@@ -4,6 +4,7 @@ import ./measure { Measure, Plan, latest_trial, latest_weeks }
 import ./name { Name }
 import ./rate { Change, Rate, rate_of, reaches }
 import ./station { Reading, Station, downstream_of }
+import ./swing { Swing }
 
 // A smaller rise than this share of the fall doesn't explain where the defects went.
 const smallest_share = 0.25
@@ -13,6 +14,7 @@ pub data Rise { station: Name, change: Change, weeks: Int }
 
 pub data Downstream {
   moved_to: List<Rise>,
+  is_beyond_swing: Bool,  // There's a move, and it's more than only possible.
   unchecked: List<Name>,  // Later stations that lack the counts to tell.
 }
 
@@ -25,16 +27,25 @@ spec fn weekly_increase(change: Change, weeks: Int) -> F64 {
   increase(change) * (F64(change.after.units) / F64(weeks))
 }
 
-spec fn rise_in(station: Name, plan: Plan, before: Rate, counted: [Reading], weeks: Int) -> Rise? {
+spec fn rise_in(
+  station: Name,
+  plan: Plan,
+  before: Rate,
+  counted: [Reading],
+  weeks: Int,
+  swing: Swing?,
+) -> Rise? {
   (trial_weeks, last_weeks) = (latest_weeks(plan, counted), counted.last_items(max(weeks, 0)))
   overall = Change { before, after: rate_of(counted) }
   trial = Change { before, after: rate_of(trial_weeks) }
   lately = Change { before, after: rate_of(last_weeks) }
-  if not (overall.is_clear_rise() or trial.is_clear_rise() or lately.is_clear_rise()) {
+  if not (overall.is_rise_beyond(swing)
+      or trial.is_rise_beyond(swing)
+      or lately.is_rise_beyond(swing)) {
     return none
   }
 
-  rise = if lately.is_clear_rise() {
+  rise = if lately.is_rise_beyond(swing) {
     Rise { station, change: lately, weeks: last_weeks.size }
   } else {
     Rise { station, change: trial, weeks: trial_weeks.size }
@@ -49,11 +60,12 @@ spec fn rise_at(
   measure: Measure,
   results: [Reading],
   latest: [Reading],
+  swing: Swing?,
 ) -> Rise? {
   before = rate_of(measure.baseline.others.get(station.name) else [])
   counted = station.tallied_beside(measure.plan.defect, results)
   if before.units == 0 or counted.size == 0 { return none }
-  rise_in(station.name, measure.plan, before, counted, latest.size)
+  rise_in(station.name, measure.plan, before, counted, latest.size, swing)
 }
 
 spec fn account_for(rises: [Rise], own: Change, weeks: Int) -> Bool {
@@ -69,9 +81,24 @@ spec fn account_for(rises: [Rise], own: Change, weeks: Int) -> Bool {
 pub spec fn moves(book: Book, measure: Measure, results: [Reading], latest: [Reading]) -> [Rise] {
   own = Change { before: rate_of(measure.baseline.own), after: rate_of(results) }
   rises = downstream_of(book.stations, measure.plan.station)
-    .filter_map(station => rise_at(station, measure, results, latest))
+    .filter_map(station => rise_at(station, measure, results, latest, none))
   is_move = own.is_fall_beyond(measure.baseline.swing) and account_for(rises, own, results.size)
   if is_move { rises } else { [] }
+}
+
+// Whether there'd still be a move if each rise had to be beyond its own station's swing.
+pub spec fn has_moved_beyond_swing(
+  book: Book,
+  measure: Measure,
+  results: [Reading],
+  latest: [Reading],
+) -> Bool {
+  own = Change { before: rate_of(measure.baseline.own), after: rate_of(results) }
+  rises = downstream_of(book.stations, measure.plan.station).filter_map(station => {
+    rise_at(station, measure, results, latest, measure.baseline.later_swings.get(station.name))
+  })
+
+  moves(book, measure, results, latest).size > 0 and account_for(rises, own, results.size)
 }
 
 // `latest` is the end of `results`. A rise has to last into those weeks, so that one that has been
@@ -84,41 +111,60 @@ pub fn Downstream.of(
 ) -> Downstream {
   claim if succeeds {
     identical(result.moved_to, moves(book, measure, results, latest))
+      and result.is_beyond_swing == has_moved_beyond_swing(book, measure, results, latest)
   }
 
   later = book.stations_after(measure.plan.station)
-  var rises = List<Rise>(), unchecked = List<Name>()
+  var rises = List<Rise>(), beyond_swing = List<Rise>(), unchecked = List<Name>()
   for at, station in later {
     invariant identical(
       rises,
-      later[..at].filter_map(each => rise_at(each, measure, results, latest)),
+      later[..at].filter_map(each => rise_at(each, measure, results, latest, none)),
     )
+    invariant identical(beyond_swing, later[..at].filter_map(each => {
+      rise_at(each, measure, results, latest, measure.baseline.later_swings.get(each.name))
+    }))
 
     before = Rate.over(measure.baseline.others.get(station.name) else [])
     counted = station.readings_beside(measure.plan.defect, results)
     if before.units == 0 or counted.is_empty() {
       unchecked.push(station.name)
-    } else if lasting_rise(station.name, measure.plan, before, counted, latest.size) is some(rise) {
-      rises.push(rise)
+      continue
+    }
+
+    (name, plan, weeks) = (station.name, measure.plan, latest.size)
+    swing = measure.baseline.later_swings.get(name)
+    if lasting_rise(name, plan, before, counted, weeks, none) is some(rise) { rises.push(rise) }
+    if lasting_rise(name, plan, before, counted, weeks, swing) is some(rise) {
+      beyond_swing.push(rise)
     }
   }
 
   own = Change { before: Rate.over(measure.baseline.own), after: Rate.over(results) }
   is_move = own.is_fall_beyond(measure.baseline.swing) and explain_fall(rises, own, results.size)
-  Downstream { moved_to: if is_move { rises } else { [] }, unchecked }
+  moved_to = if is_move { rises } else { [] }
+  is_beyond_swing = not moved_to.is_empty() and explain_fall(beyond_swing, own, results.size)
+  Downstream { moved_to, is_beyond_swing, unchecked }
 }
 
 // This goes by the station's own latest weeks. A few of them can show a rise, but it takes a whole
 // trial to show that one is over, so counting little or nothing doesn't end it.
-fn lasting_rise(station: Name, plan: Plan, before: Rate, counted: [Reading], weeks: Size) -> Rise? {
-  claim result == rise_in(station, plan, before, counted, weeks)
+fn lasting_rise(
+  station: Name,
+  plan: Plan,
+  before: Rate,
+  counted: [Reading],
+  weeks: Size,
+  swing: Swing?,
+) -> Rise? {
+  claim result == rise_in(station, plan, before, counted, weeks, swing)
 
   overall = Change { before, after: Rate.over(counted) }
   last_weeks = counted.last_items(weeks)
   lately = Change { before, after: Rate.over(last_weeks) }
-  taken = if lately.is_clear_rise() { last_weeks } else { latest_trial(plan, counted) }
+  taken = if lately.is_rise_beyond(swing) { last_weeks } else { latest_trial(plan, counted) }
   change = Change { before, after: Rate.over(taken) }
-  if (overall.is_clear_rise() or change.is_clear_rise()) and change.rise() > 0.0 {
+  if (overall.is_rise_beyond(swing) or change.is_rise_beyond(swing)) and change.rise() > 0.0 {
     Rise { station, change, weeks: taken.size }
   } else {
     none

@@ -1,6 +1,6 @@
 // What the tallies show about a measure's station and defect since it began.
 import ./book { Book }
-import ./downstream { Downstream, moves }
+import ./downstream { Downstream, has_moved_beyond_swing, moves }
 import ./measure { Measure, Plan, latest_trial, latest_weeks }
 import ./rate { Change, Rate, rate_of, reaches }
 import ./setback { Setback }
@@ -10,7 +10,7 @@ import ./untouched { Trend }
 import ./week { Week }
 
 // The defects fell from their baseline to `change.before`, and are at `change.after` since `since`.
-pub data Relapse { since: Week, change: Change }
+pub data Relapse { since: Week, change: Change, is_only_possible: Bool }
 
 pub data Evidence {
   results: List<Reading>,
@@ -69,6 +69,30 @@ pub spec fn has_come_back(plan: Plan, results: [Reading], lately: Change, swing:
   any at in 0..results.size { relapsed_at(plan, results, at, lately, swing) }
 }
 
+// A relapse that ordinary swing can't explain. A fade needs no rise, so it always is one.
+spec fn surely_relapsed_at(
+  plan: Plan,
+  results: [Reading],
+  at: Int,
+  lately: Change,
+  swing: Swing?,
+) -> Bool {
+  require 0 <= at <= results.size
+
+  rise = Change { before: rate_of(results[..at]), after: rate_of(results[at..]) }
+  relapsed_at(plan, results, at, lately, swing)
+    and (rise.is_rise_beyond(swing) or has_faded(plan, lately.before, results[at..]))
+}
+
+spec fn has_surely_come_back(
+  plan: Plan,
+  results: [Reading],
+  lately: Change,
+  swing: Swing?,
+) -> Bool {
+  any at in 0..results.size { surely_relapsed_at(plan, results, at, lately, swing) }
+}
+
 // Whether it sets the station's tallies since the measure began against the frozen baseline.
 pub spec fn Evidence.follows_from(self, book: Book, measure: Measure) -> Bool {
   plan = measure.plan
@@ -78,10 +102,17 @@ pub spec fn Evidence.follows_from(self, book: Book, measure: Measure) -> Bool {
     and @overall == Change { before, after: rate_of(@results) }
     and @lately == Change { before, after: rate_of(latest_weeks(plan, @results)) }
     and (@relapse is not none) == has_come_back(plan, @results, @lately, measure.baseline.swing)
+    and @has_sure_relapse() == has_surely_come_back(plan, @results, @lately, measure.baseline.swing)
     and identical(
       @downstream.moved_to,
       moves(book, measure, @results, latest_weeks(plan, @results)),
     )
+    and @downstream.is_beyond_swing
+      == has_moved_beyond_swing(book, measure, @results, latest_weeks(plan, @results))
+}
+
+pub fn Evidence.has_sure_relapse(self) -> Bool {
+  @relapse is some(relapse) and not relapse.is_only_possible
 }
 
 pub fn Evidence.gather(book: Book, measure: Measure) -> Evidence {
@@ -108,12 +139,16 @@ pub fn Evidence.gather(book: Book, measure: Measure) -> Evidence {
 // over all the weeks would let a long good run hide a relapse for months.
 fn find_relapse(plan: Plan, results: [Reading], lately: Change, swing: Swing?) -> Relapse? {
   claim (result is not none) == has_come_back(plan, results, lately, swing)
+  claim (result is some(relapse) and not relapse.is_only_possible)
+    == has_surely_come_back(plan, results, lately, swing)
 
   (baseline, whole) = (lately.before, Rate.over(results))
   var earlier = Rate.over([]), found = List<Relapse>()
   for at, reading in results {
     invariant found.is_empty()
       == every tried in 0..at { not relapsed_at(plan, results, tried, lately, swing) }
+    invariant (every relapse in found { relapse.is_only_possible })
+      == every tried in 0..at { not surely_relapsed_at(plan, results, tried, lately, swing) }
 
     prove earlier == rate_of(results[..at])
     gain = Change { before: baseline, after: earlier }
@@ -128,13 +163,18 @@ fn find_relapse(plan: Plan, results: [Reading], lately: Change, swing: Swing?) -
         and is_half_lost(gain, change.after) {
       began_earlier = change.after.units > lately.after.units
       is_over = began_earlier and lately.is_clear_fall() and not is_half_lost(gain, lately.after)
-      if not is_over { found.push(Relapse { since: reading.week, change }) }
+      is_only_possible = not is_faded and not change.is_rise_beyond(swing)
+      if not is_over {
+        found.push(Relapse { since: reading.week, change, is_only_possible })
+      }
     }
 
     earlier = earlier.plus(reading)
   }
 
-  found.max_by(relapse => relapse.change.score())
+  // The sharpest rise may be within the swing, while another week begins a fade.
+  sharpest = try found.max_by(relapse => relapse.change.score())
+  Relapse { ..sharpest, is_only_possible: found.all(relapse => relapse.is_only_possible) }
 }
 
 fn is_half_lost(gain: Change, now: Rate) -> Bool {

@@ -11,6 +11,8 @@ pub type Verdict =
   | no_baseline
   | relapsed
   | moved_downstream
+  | possibly_relapsed
+  | possibly_moved
   | too_early
   | worse
   | no_clear_fall
@@ -44,8 +46,10 @@ pub fn Finding.leans_on(self, other: Measure) -> Bool {
 fn decide(measure: Measure, evidence: Evidence) -> Verdict {
   if not measure.is_in_place() { return :not_in_place }
   if evidence.overall.before.units == 0 { return :no_baseline }
-  if evidence.relapse is not none { return :relapsed }
-  if not evidence.downstream.moved_to.is_empty() { return :moved_downstream }
+  if evidence.has_sure_relapse() { return :relapsed }
+  if evidence.downstream.is_beyond_swing { return :moved_downstream }
+  if evidence.relapse is not none { return :possibly_relapsed }
+  if not evidence.downstream.moved_to.is_empty() { return :possibly_moved }
   if not measure.plan.is_enough(evidence.overall.after.units, evidence.results.size) {
     return :too_early
   }
@@ -99,19 +103,28 @@ spec fn beats_any_trend(evidence: Evidence, swing: Swing?) -> Bool {
       and not trend.was_only_matched())
 }
 
+pub spec fn Verdict.is_bad_news(self) -> Bool {
+  self is :relapsed | :moved_downstream | :possibly_relapsed | :possibly_moved
+}
+
+// The worst of its relapse and its move, if it's in place and has either.
+pub spec fn bad_news(measure: Measure, evidence: Evidence) -> Verdict? {
+  if measure.status is not :on_trial | :standard { return none }
+  if evidence.relapse?.is_only_possible == false { return :relapsed }
+  if evidence.downstream.is_beyond_swing { return :moved_downstream }
+  if evidence.relapse is not none { return :possibly_relapsed }
+  if evidence.downstream.moved_to.size > 0 { :possibly_moved } else { none }
+}
+
 pub fn Finding.of(book: Book, measure: Measure) -> Finding {
   claim succeeds == book.has_station(measure.plan.station)
   claim if succeeds { identical(result.measure, measure) }
   claim if succeeds { result.evidence.follows_from(book, measure) }
   claim if succeeds {
-    (result.verdict is :relapsed)
-      == (measure.status is :on_trial | :standard and result.evidence.relapse is not none)
-  }
-
-  claim if succeeds
-      and measure.status is :on_trial | :standard
-      and result.verdict is not :relapsed {
-    (result.verdict is :moved_downstream) == (result.evidence.downstream.moved_to.size > 0)
+    match bad_news(measure, result.evidence) {
+      some(worst) => result.verdict == worst
+      none => not result.verdict.is_bad_news()
+    }
   }
 
   claim if succeeds {

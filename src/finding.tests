@@ -1,7 +1,7 @@
 import random
 import ./helpers {
   history, jig_book, jig_book_beside, new_book, start, stop, swinging, swinging_book,
-  swinging_book_beside, tally,
+  swinging_book_beside, swinging_history, tally,
 }
 import ./station { Count }
 
@@ -412,6 +412,62 @@ test "a relapse is over after a clear fall, even one that's within the swing" {
   expect verdict(swinging_book(relapse + [70, 70, 70])) == :no_clear_fall
 }
 
+test "a relapse is only possible until its rise is beyond the swing" {
+  expect verdict(swinging_book(weeks_of(3, 50) + weeks_of(3, 89))) == :possibly_relapsed
+  expect verdict(swinging_book(weeks_of(3, 50) + weeks_of(3, 90))) == :relapsed
+}
+
+test "a fade is never only possible, though it's dated to a rise that's within the swing" {
+  expect verdict(swinging_book(weeks_of(3, 55) + weeks_of(5, 78))) == :possibly_relapsed
+  expect verdict(swinging_book(weeks_of(3, 55) + weeks_of(6, 78))) == :relapsed
+
+  found = first_finding(swinging_book([55, 55, 55, 66, 66, 66, 95, 95, 95]))
+  expect found.verdict == :relapsed and found.evidence.relapse?.since.index == 11
+  expect found.evidence.relapse?.change.is_rise_beyond(found.measure.baseline.swing) == false
+}
+
+test "a move goes by the later station's own swing" {
+  for (step, burrs, expected) in [
+    (0, 70, Verdict.moved_downstream),
+    (10, 70, :possibly_moved),
+    (10, 90, :moved_downstream),
+    (20, 90, :possibly_moved),
+  ] {
+    expect verdict(swinging_book_beside([40, 40, 40], "paint", step, weeks_of(3, burrs)))
+      == expected
+  }
+}
+
+test "a move is only possible if it needs a rise within the swing to make a quarter of the fall" {
+  for (at_weld, expected) in [(14, Verdict.possibly_moved), (15, :moved_downstream)] {
+    var book = new_book()
+    swinging_history(edit book, "press", 100, 14, [40, 40, 40])
+    swinging_history(edit book, "weld", 0, 0, weeks_of(3, at_weld))
+    swinging_history(edit book, "paint", 50, 10, [70, 70, 70])
+    start(edit book, "die", station: "press")
+    expect verdict(book) == expected
+    expect first_finding(book).evidence.downstream.moved_to.size == 2
+  }
+}
+
+test "the order is relapse, move, possible relapse, possible move" {
+  for (at_weld, at_paint, expected) in [
+    (100, 100, Verdict.relapsed),
+    (70, 100, :moved_downstream),
+    (70, 70, :possibly_relapsed),
+    (50, 70, :possibly_moved),
+  ] {
+    book = swinging_book_beside(
+      [36, 36, 36, 36, 36, 36] + weeks_of(2, at_weld),
+      "paint",
+      10,
+      weeks_of(8, at_paint),
+    )
+    expect verdict(book) == expected
+    expect first_finding(book).evidence.downstream.moved_to.size == 1
+  }
+}
+
 // "Oil" runs from week -6, and clearly takes weld from 100 burrs a week to 130, though that's
 // within the swing. The jig starts in week 4.
 fn after_harm(last_week_of_oil: Int, later: [Count]) -> Verdict {
@@ -473,4 +529,37 @@ test "in a noisy factory, what didn't happen is reported at most 1 time in 20" {
   expect times_in_200(:held, 7, weeks_of(6, 7), 7) <= 10
   expect times_in_200(:relapsed, 20, weeks_of(20, 7), 20) <= 10
   expect times_in_200(:moved_downstream, 20, weeks_of(6, 7), 20) <= 10
+}
+
+// The ticket's factory: 100 burrs a week, varying by 20%. Returns how many of 200 had the verdict
+// in any week, once these averages followed.
+fn swinging_times_in_200(wanted: Verdict, later: [Count]) -> Int {
+  var rng = random.new(1), times = 0
+  for _ in 0..200 {
+    burrs = (weeks_of(27, 100) + later).map(mean => {
+      // Twelve uniform numbers add up to a nearly normal one.
+      normal = List.filled_by(12, _ => rng.float()).sum() - 6.0
+      draw(edit rng, (F64(mean) * (1.0 + 0.2 * normal)).round().to_int_clamped(0, 700))
+    })
+
+    var book = new_book()
+    tally(edit book, "weld", -22, burrs[..27])
+    start(edit book, "jig")
+    for at, count in burrs[27..] {
+      tally(edit book, "weld", 5 + at, [count])
+      if verdict(book) == wanted {
+        times += 1
+        break
+      }
+    }
+  }
+
+  times
+}
+
+test "in a factory that swings, a fix that holds is seldom called a relapse, but a real one is" {
+  expect swinging_times_in_200(:relapsed, weeks_of(13, 50)) <= 10
+  expect swinging_times_in_200(:held, weeks_of(13, 50)) >= 180
+  expect swinging_times_in_200(:relapsed, weeks_of(6, 40) + weeks_of(7, 100)) >= 180
+  expect swinging_times_in_200(:held, weeks_of(13, 100)) <= 10
 }

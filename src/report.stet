@@ -129,6 +129,8 @@ table sentence(verdict: Verdict) -> Str {
   :no_baseline        => "There's no baseline to compare with."
   :relapsed           => "The defects fell, but at least half of that gain has been lost."
   :moved_downstream   => "The defects fell here, but rose further down the line."
+  :possibly_relapsed  => "The defects may have come back, or it may be ordinary swing."
+  :possibly_moved     => "The defects may have moved, or it may be ordinary swing."
   :too_early          => "It's too early to say."
   :worse              => "The defects have clearly risen."
   :no_clear_fall      => "There's no clear, lasting fall of a quarter or more."
