@@ -63,14 +63,15 @@ fn typed_tally(defaults: Map<Name, Count>, units: Count, counts: [DefectCount]) 
 
 fn start_measure(plan: Plan, baseline_weeks: Count, this_week: Week) -> Text {
   saved = storage.update((edit book) => book.start(plan, baseline_weeks, this_week))
-  baseline = saved.measures[saved.find_measure(plan.name)].baseline
-  frozen = baseline.own
+  measure = saved.measures[saved.find_measure(plan.name)]
+  frozen = measure.baseline.own
   defects = frozen.sum(reading => reading.defects)
   units = frozen.sum(reading => reading.units)
   var output =
     "Started {plan.name}. Its baseline is frozen at {defects.with_commas()} {plan.defect}"
       + " in {units.with_commas()} units, over {frozen.size.with_noun("week", "weeks")}.\n"
-  for station, readings in baseline.others {
+  output += report.of_outlook(measure)
+  for station, readings in measure.baseline.others {
     if readings.is_empty() and not frozen.is_empty() {
       output += "It won't be compared with {station}, which has no counts for those weeks.\n"
     }

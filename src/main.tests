@@ -210,6 +210,7 @@ test "a baseline is the latest working weeks before the start, whatever happens 
     output_of("tally 2020-W02 press 70 burr=7")
     expect output_of("start 2020-W05 weld burr jig --units 10 --baseline-weeks 2")
       == "Started jig. Its baseline is frozen at 32 burr in 2,300 units, over 2 weeks.\n"
+        + "Its swing is unmeasured.\nIn 10 units, no fall would be clear.\n"
         + "It won't be compared with paint, which has no counts for those weeks.\n"
     frozen = saved_book().measures[0].baseline
     for command in [
@@ -238,7 +239,8 @@ test "a measure only starts without a baseline if it asks to" with scenarios {
         + " --baseline-weeks 0 to record a measure that can never be judged",
     )
     expect run_command("start 2020-W02 weld burr jig --units 0").exit_code == 2
-    output_of("start 2020-W01 weld burr jig --units 10 --baseline-weeks 0")
+    expect output_of("start 2020-W01 weld burr jig --units 10 --baseline-weeks 0")
+      == "Started jig. Its baseline is frozen at 0 burr in 0 units, over 0 weeks.\n"
   })
 }
 

@@ -79,7 +79,11 @@ pub fn Change.score(self, trend: F64 = 1.0) -> F64 {
   (earlier, later) = (F64(@before.units), F64(@after.units) * trend)
   if earlier == 0.0 or later == 0.0 { return 0.0 }
 
-  (was, now) = (F64(@before.defects), F64(@after.defects))
+  score_of(F64(@before.defects), earlier, F64(@after.defects), later)
+}
+
+// From `was` defects in `earlier` units, to `now` in `later`.
+fn score_of(was: F64, earlier: F64, now: F64, later: F64) -> F64 {
   rise = (now * earlier).sqrt() - ((was + 1.0) * later).sqrt()
   fall = (was * later).sqrt() - ((now + 1.0) * earlier).sqrt()
   2.0 * (max(rise, 0.0) - max(fall, 0.0)) / (earlier + later).sqrt()
@@ -124,4 +128,19 @@ pub fn Change.is_clear_rise(self) -> Bool {
 
 pub fn Change.is_rise_beyond(self, swing: Swing?) -> Bool {
   @is_clear_rise() and @score() >= score_beyond(swing)
+}
+
+// The least whole percent that would be a clear fall from this rate, beyond the swing, in just
+// `units` more. The count that it leaves isn't rounded.
+pub fn Rate.least_clear_fall(self, units: Int, swing: Swing?) -> Int? {
+  require @units > 0, units > 0
+
+  for percent in 25..=100 {
+    left = @per_unit() * F64(units) * F64(100 - percent) / 100.0
+    if score_of(F64(@defects), F64(@units), left, F64(units)) <= -score_beyond(swing) {
+      return percent
+    }
+  }
+
+  none
 }

@@ -54,6 +54,34 @@ test "the largest totals can be compared" {
   expect change(most, most, units: most).score() == 0.0
 }
 
+test "the least clear fall is from 25% to 100%, or there's none" {
+  expect Rate { defects: 40_000, units: 400_000 }.least_clear_fall(300_000, none) == 25
+  expect Rate { defects: 8, units: 1000 }.least_clear_fall(1000, none) == 96  // It leaves 0.32.
+  expect Rate { defects: 111, units: 1000 }.least_clear_fall(1000, Swing { tenths: 57, weeks: 6 })
+    == 100
+  expect Rate { defects: each(0, 7), units: 1000 }.least_clear_fall(1000, none) is none
+}
+
+type Hundreds = Int where 1 <= it <= 50
+type PerHundred = Int where 0 <= it <= 20
+type SwingTenths = Int where 10 <= it <= 300
+
+// These trials expect whole hundreds of defects, so that each percent leaves a whole count.
+test "the least clear fall is just where a trial begins to be beyond the swing" (
+  baseline: Hundreds,
+  trial: Hundreds,
+  per_hundred: PerHundred,
+  tenths: SwingTenths,
+) {
+  swing = Swing { tenths, weeks: 26 }
+  before = Rate { defects: per_hundred * baseline, units: 100 * baseline }
+  least = before.least_clear_fall(10_000 * trial, swing)
+  for percent in 0..=100 {
+    after = Rate { defects: per_hundred * trial * (100 - percent), units: 10_000 * trial }
+    expect Change { before, after }.is_fall_beyond(swing) == (least is some(n) and percent >= n)
+  }
+}
+
 // The exact chance of at most `most` successes in `trials`.
 fn binomial_tail(trials: Int, chance: F64, most: Int) -> F64 {
   var term = (1.0 - chance).pow(F64(trials)), tail = 0.0

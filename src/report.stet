@@ -39,6 +39,20 @@ pub fn of_measure(book: Book, name: Name) -> Text {
   text
 }
 
+// What a measure's trial could show, unless it has no baseline.
+pub fn of_outlook(measure: Measure) -> Text {
+  (frozen, units) = (measure.baseline, measure.plan.required_units)
+  if frozen.own.is_empty() { return "" }
+
+  swing = if frozen.swing is some(measured) { swing_text(measured) } else { "unmeasured" }
+  fall = match Rate.over(frozen.own).least_clear_fall(units, frozen.swing) {
+    some(percent) => "a fall of {percent}% or more"
+    none => "no fall"
+  }
+
+  "Its swing is {swing}.\nIn {units.with_commas()} units, {fall} would be clear.\n"
+}
+
 pub fn of_adoption(book: Book, name: Name) -> Text {
   findings = agenda.item_with(book, name).findings
   standards = findings.filter(finding => finding.measure.status is :standard)

@@ -96,6 +96,17 @@ test "a swing is shown where it was measured, even before any results" {
   expect of_agenda(book).contains("(80 in 1,000), up from 25.0, swing 2.1\n")
 }
 
+test "a longer baseline shows smaller falls" {
+  for (weeks, percent) in [(4, 40), (26, 33)] {
+    var book = new_book()
+    swinging_history(edit book, "weld", 100, 14, [])
+    start(edit book, "jig", baseline_weeks: weeks)
+    expect of_outlook(book.measures[0])
+      == "Its swing is 2.5 times chance, over 26 weeks.\n"
+        + "In 3,000 units, a fall of {percent}% or more would be clear.\n"
+  }
+}
+
 test "a measure is shown with its frozen weeks, and with those that overlap it" {
   var book = jig_book([10, 0])
   start(edit book, "training", baseline_weeks: 0)
