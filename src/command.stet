@@ -36,6 +36,10 @@ pub spec fn Command.may_replace_tallies(self) -> Bool {
   }
 }
 
+pub spec fn Command.is_preview(self) -> Bool {
+  self is :start(_, _, _, _, options) and options.preview
+}
+
 pub type Names = List<Name> where it.size > 0
 
 pub data InitOptions {
@@ -58,6 +62,7 @@ pub data StartOptions {
   units: Positive,            // units that have to be made before it's judged
   weeks: Positive = 3,        // weeks that have to be tallied before it's judged
   baseline_weeks: Count = 4,  // earlier weeks to freeze as its baseline
+  preview: Bool,              // say what it would freeze and could show, and save nothing
 }
 
 pub data StopOptions {

@@ -61,15 +61,24 @@ fn typed_tally(defaults: Map<Name, Count>, units: Count, counts: [DefectCount]) 
   Tally { units, defects }
 }
 
-fn start_measure(plan: Plan, baseline_weeks: Count, this_week: Week) -> Text {
+fn start_measure(plan: Plan, baseline_weeks: Count, this_week: Week, is_preview: Bool) -> Text {
+  if is_preview {
+    var draft = storage.load()
+    draft.start(plan, baseline_weeks, this_week)
+    return "Would start {plan.name}. Its baseline would be {frozen_text(draft, plan)}"
+  }
+
   saved = storage.update((edit book) => book.start(plan, baseline_weeks, this_week))
-  measure = saved.measures[saved.find_measure(plan.name)]
+  "Started {plan.name}. Its baseline is {frozen_text(saved, plan)}"
+}
+
+fn frozen_text(book: Book, plan: Plan) -> Text {
+  measure = book.measures[book.find_measure(plan.name)]
   frozen = measure.baseline.own
   defects = frozen.sum(reading => reading.defects)
   units = frozen.sum(reading => reading.units)
-  var output =
-    "Started {plan.name}. Its baseline is frozen at {defects.with_commas()} {plan.defect}"
-      + " in {units.with_commas()} units, over {frozen.size.with_noun("week", "weeks")}.\n"
+  var output = "frozen at {defects.with_commas()} {plan.defect}"
+    + " in {units.with_commas()} units, over {frozen.size.with_noun("week", "weeks")}.\n"
   output += report.of_outlook(measure)
   for station, readings in measure.baseline.others {
     if readings.is_empty() and not frozen.is_empty() {
@@ -178,8 +187,11 @@ fn run(command: Command, this_week: Week) -> Text {
   // A change is saved in one piece, before it's said to be done.
   claim storage.save.calls.size <= 1
   claim if succeeds and command is not :init(_, _) | :sheet | :agenda | :show(_) {
-    storage.save returned _
+    command.is_preview() or storage.save returned _
   }
+
+  // A preview never changes the book.
+  claim if command.is_preview() { storage.save never called and io.save_new never called }
 
   match command {
     :init(stations, options) => {
@@ -219,7 +231,7 @@ fn run(command: Command, this_week: Week) -> Text {
     :start(started, station, defect, name, options) => {
       (required_units, required_weeks) = (options.units, options.weeks)
       plan = Plan { name, station, defect, started, required_units, required_weeks }
-      start_measure(plan, options.baseline_weeks, this_week)
+      start_measure(plan, options.baseline_weeks, this_week, options.preview)
     }
     :agenda => report.of_agenda(storage.load())
     :show(name) => report.of_measure(storage.load(), name)

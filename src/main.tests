@@ -244,6 +244,35 @@ test "a measure only starts without a baseline if it asks to" with scenarios {
   })
 }
 
+test "a preview prints or refuses what start would, and saves nothing" with scenarios {
+  with_book(() => {
+    output_of("start 2020-W02 weld dent oil --units 10")
+    saved = read_file("circle.json")
+    command = each(
+      "start 2020-W02 weld burr jig --units 1000",
+      "start 2020-W02 weld burr jig --units 1000 --baseline-weeks 0",
+      "start 2020-W01 weld burr jig --units 1000",
+      "start 2200-W01 weld burr jig --units 1000",
+      "start 2020-W02 wled burr jig --units 1000",
+      "start 2020-W02 weld chip jig --units 1000",
+      "start 2020-W02 weld burr oil --units 1000",
+    )
+
+    preview = run_command("{command} --preview")
+    expect read_file("circle.json") == saved
+    real = run_command(command)
+    stdout =
+      real.stdout.replace("Started jig. Its baseline is", "Would start jig. Its baseline would be")
+    expect preview == CommandResult { ..real, stdout }
+  })
+}
+
+test "a preview doesn't undo or half see a tally that's entered just then" with scenarios {
+  with_book(() => {
+    check_concurrent("start 2020-W03 weld burr jig --units 10 --preview", "enter week2.csv")
+  })
+}
+
 test "a measure that has results can be stopped, but not struck out" with scenarios {
   with_book(() => {
     output_of("start 2020-W02 weld burr jig --units 10")

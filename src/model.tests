@@ -3,6 +3,8 @@
 
 pub type Place = press | weld
 pub type Fix = jig | die | oil
+
+// Too few weeks come before any start to measure a swing.
 pub type WeekNumber = Int where 1 <= it <= 6
 
 // A bad week and a clean one are so far apart that no statistics are needed to tell which is which.
@@ -16,6 +18,7 @@ pub type Step =
   | tally(place: Place, week: WeekNumber, level: Level, is_correction: Bool)
   | erase(place: Place, week: WeekNumber)
   | start(fix: Fix, place: Place, week: WeekNumber, is_long: Bool)
+  | preview(fix: Fix, place: Place, week: WeekNumber)
   | stop(fix: Fix, week: WeekNumber, is_correction: Bool)
   | unstop(fix: Fix)
   | cancel(fix: Fix)
@@ -35,6 +38,8 @@ pub fn Step.command(self) -> Text {
     :start(fix, place, week, is_long) =>
       "start 2020-W{week} {place.name} burr {fix.name} --units {required_units(is_long)}"
         + " --weeks 1 --baseline-weeks 1"
+    :preview(fix, place, week) =>
+      "start 2020-W{week} {place.name} burr {fix.name} --units 1000 --preview"
     :stop(fix, week, is_correction) => "stop 2020-W{week} {fix.name}"
       + if is_correction { " --correct" } else { "" }
     :unstop(fix) => "unstop {fix.name}"
@@ -127,6 +132,8 @@ pub fn Circle.apply(edit self, step: Step, agenda: Str) -> Bool {
         was_clean_downstream: place is :press and @level(:weld, before) is :clean,
       }
     }
+    :preview(fix, place, began) =>
+      return not @trials.has(fix) and not @working_weeks(place, 1, began - 1).is_empty()
     :stop(fix, week, is_correction) => {
       if not is_correction and not @left_behind(fix, week).is_empty() { return false }
       edit trial = @trials.get(fix) else return false
