@@ -33,3 +33,9 @@ test "$("$PROGRAM" sheet | grep -c '')" = 31201
 "$PROGRAM" start 2006-W01 s2 d2 later --units 1 > /dev/null
 "$PROGRAM" stop 2005-W52 fix2 2>&1 | grep -q 'would no longer overlap later'
 test "$("$PROGRAM" stop 2005-W52 fix2 --correct | tail -n 1)" = "It no longer overlaps later."
+
+# Half of its 26 weeks are at each of s3's two rates, so the swing is 8e11 / √5e11 / 25 / 1.128.
+"$PROGRAM" start 2005-W14 s3 d3 trial --units 1000000000000 --preview > preview
+grep -qx 'Its swing is 40119.5 times chance, over 26 weeks.' preview
+"$PROGRAM" start 2005-W14 s3 d3 trial --units 1000000000000 > started
+test "$(tail -n +2 preview)" = "$(tail -n +2 started)"
