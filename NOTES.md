@@ -1,7 +1,7 @@
 # Notes
 
 ## Open questions
-- **Is rule 11 about the fall that came before the relapse?** It's read so. Say that one good week is a clear fall, but not beyond the swing, and the weeks after it lose half of that gain. That's no relapse, so the fix can be adopted if all of its weeks together are beyond the swing. Without swing it would have been a relapse.
+- **Is rule 11 about the fall that came before the relapse?** It's read so. After 26 baseline weeks about 100, with a swing of 2.5, one week at 50 is a clear fall but isn't beyond the swing. So nine more at 75 are no relapse, and the fix can be adopted, since all ten weeks together are beyond it. Without swing that was a relapse.
 - **When does swing alone cause "no clear, lasting fall"?** Only when the rate clearly fell in all, and is still down a quarter lately. A rise that's within the swing keeps the old words, since "The defects fell" would be false. So does a fall within the swing that has since gone.
 
 ## Rules that must always hold

@@ -406,6 +406,15 @@ test "only a fall that's beyond the swing can relapse, fade or move" {
   expect verdict(swinging_book_beside([60, 60, 60], "paint", 0, [90, 90, 90])) == :moved_downstream
 }
 
+test "a first week that's good only within the swing doesn't make a relapse of the rest" {
+  for (step, expected) in [(14, Verdict.held), (0, :relapsed)] {
+    var book = new_book()
+    swinging_history(edit book, "weld", 100, step, [50] + weeks_of(9, 75))
+    start(edit book, "jig", baseline_weeks: 26)
+    expect verdict(book) == expected
+  }
+}
+
 test "a relapse is over after a clear fall, even one that's within the swing" {
   relapse = weeks_of(6, 50) + weeks_of(6, 110)
   expect verdict(swinging_book(relapse + [70, 70])) == :relapsed
