@@ -3,7 +3,7 @@ import ./helpers {
   swinging_book_beside, swinging_history, tally,
 }
 import ./measure { Status }
-import ./rate { Change }
+import ./rate { Change, Rate }
 
 fn sections(book: Book) -> List<Section> { items(book).map(item => item.section) }
 fn statuses(book: Book) -> List<Status> { book.measures.map(measure => measure.status) }
@@ -51,6 +51,12 @@ test "a standard's possible relapse holds back a fix that overlaps it, and gives
   expect sections(book) == [:relapsed]
 }
 
+fn without_swings(take measure: Measure) -> Measure {
+  measure.baseline.swing = none
+  measure.baseline.later_swings = Map()
+  measure
+}
+
 type Burrs = Int where 0 <= it <= 130
 type Step = Int where 0 <= it <= 30
 data Stretch { burrs: Burrs, at_paint: Burrs, more_weeks: FewWeeks }
@@ -67,9 +73,6 @@ test "once a fall is beyond the swing, swing hides no relapse or move" (
   swinging_history(edit book, "paint", 50, step, [])
   start(edit book, "jig")
   jig = book.measures[0]
-  var older = copy jig
-  older.baseline.swing = none
-  older.baseline.later_swings = Map()
 
   var week = 5
   for stretch in [Stretch { ..at_first, burrs: at_first.burrs / 4 }] + later {
@@ -77,7 +80,7 @@ test "once a fall is beyond the swing, swing hides no relapse or move" (
     tally(edit book, "paint", week, List.filled(1 + stretch.more_weeks, stretch.at_paint))
     week += 1 + stretch.more_weeks
 
-    (now, was) = (Finding.of(book, jig).evidence, Finding.of(book, older))
+    (now, was) = (Finding.of(book, jig).evidence, Finding.of(book, without_swings(jig)))
     expect was.verdict is not :possibly_relapsed | :possibly_moved | :within_swing
     has_relapsed = was.evidence.relapse is some(relapse)
       and Change { ..now.overall, after: relapse.change.before }.is_fall_beyond(jig.baseline.swing)
@@ -245,5 +248,27 @@ test "after a failed measure, the next is ready only if it beats the usual rate"
   start(edit book, "jig")
   stop(edit book, "jig", 4 + stopped_after)
   start(edit book, "next", 4 + replaced_after)
-  expect (item_with(book, named("next")).section is :ready) == does_work
+  next = book.measures[1]
+  older = Finding.of(book, without_swings(next))
+  expect (older.verdict is :held) == does_work
+
+  // The harm adds to the swing, which the fall has to be beyond, both to hold and to excuse it.
+  (swing, overall) = (next.baseline.swing, older.evidence.overall)
+  beside_jig = older.evidence.results.filter(reading => reading.week.index <= 4 + stopped_after)
+  is_excused = Change {
+    ..overall,
+    before: Rate { defects: 4 * usual, units: 4000 },
+  }.is_fall_beyond(swing)
+    or Change { ..overall, after: Rate.over(beside_jig) }.is_fall_beyond(swing)
+  expect (item_with(book, named("next")).section is :ready)
+    == (does_work and overall.is_fall_beyond(swing) and is_excused)
+}
+
+test "one very harmful week can widen the swing too far for the next fix to be told apart" {
+  var book = jig_book([40, 40] + List.filled(53, 10))
+  tally(edit book, "weld", 4, [154])
+  stop(edit book, "jig", 4)
+  start(edit book, "next", 6)
+  expect book.measures[1].baseline.swing?.tenths == 53
+  expect item_with(book, named("next")).findings[0].verdict == :follows_setback
 }
