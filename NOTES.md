@@ -1,8 +1,8 @@
 # Notes
 
 ## Open questions
-- **Is rule 11 about the fall that came before the relapse?** It's read so. After 26 baseline weeks about 100, with a swing of 2.5, one week at 50 is a clear fall but isn't beyond the swing. So nine more at 75 are no relapse, and the fix can be adopted, since all ten weeks together are beyond it. Without swing that was a relapse.
-- **When does swing alone cause "no clear, lasting fall"?** Only when the rate clearly fell in all, and is still down a quarter lately. A rise that's within the swing keeps the old words, since "The defects fell" would be false. So does a fall within the swing that has since gone.
+- **Should leaving a station out also hide a move to it?** It doesn't. The ticket has the verdict worked out from the remaining stations, but rules 4 and 8 say that a fix that moved its defects is listed and can't be adopted, so they win. A station that's left out is dropped from the untouched ones, and is still checked for a move.
+- **Should `include` undo an adoption that was made while the station was out?** It doesn't, since that was the meeting's decision. The figures and verdict go back to what they'd have been, but the fix stays standard.
 
 ## Rules that must always hold
 1. A countermeasure's baseline counts never change once it starts.
@@ -16,6 +16,8 @@
 9. No stop parts a measure from one that has had results, unless we say `--correct`.
 10. A measure's swings never change once it starts, and a preview never changes the book.
 11. Once a fall is beyond the swing, swing never takes its relapse or move off the agenda, or lets that fix be adopted.
+12. Once a station is put back, the agenda is as if it had never been left out.
+13. Leaving a station out never changes another measure's figures or verdict.
 
 ## Other rules
 - Weeks run from Monday, and are numbered as in ISO 8601. One that hasn't begun in any time zone is refused.
@@ -30,12 +32,17 @@
 - A baseline uses fewer weeks if there aren't enough. With none, `start` needs `--baseline-weeks 0`. Such a measure is never judged, and those that overlap it aren't ready until a whole trial after it's stopped.
 - A swing's weeks are each station's own, whatever `--baseline-weeks` says. Six or more weeks with no defects are a measured swing of 1.0.
 - A measure's own frozen swing is the one for beating untouched stations, and for excusing an earlier, harmful measure.
+- The fall in rule 11 is the one before the relapse. After 26 baseline weeks about 100, with a swing of 2.5, one week at 50 isn't beyond the swing. So nine more at 75 are no relapse, and the fix can be adopted.
+- "The defects fell, but not beyond the ordinary swing" needs a clear fall in all that's still down a quarter lately. A rise within the swing, or a fall within it that has since gone, is "no clear, lasting fall".
 - The fall that `start` says would be clear goes by the required units alone, and not by the required weeks or any untouched station.
 - An untouched station is one with no measure on the same defect in place since the baseline began. It counts up to the week in which it gets one. Later stations are included, so a fix that cuts their count just as much is reported as not told apart.
 - A fix has to beat the untouched stations added together, and not each of them.
 - A fix can be ready with no other station to compare with. The agenda says which comparisons it couldn't make.
 - Untouched stations only show a trend if they had 10 of the defect in the baseline, and 10 would be expected since. A rise there never earns a fix credit.
 - If untouched stations count only some of the weeks, and fell by a quarter in those, the fix has to be a quarter below them in those same weeks too.
+- `exclude` and `include` refuse, in this order, an unknown measure, an unknown station, a stopped or canceled measure, and the measure's own station. Repeating either prints the usual line and changes nothing.
+- A station stays out of a measure's comparison, for all its weeks, until `include` puts it back. A book that was saved before `exclude` existed has none left out.
+- `Left out` comes just after `Untouched`, and never without it. It lists every station that's out, in line order, even one that wouldn't have been compared anyway.
 - Each week is tried as the one in which the defects came back. Of those that make a relapse, even a possible one, it's dated to the one with the sharpest rise. It's only possible if none of them begins a fade or a rise beyond the swing.
 - A fade's two trials may begin with a good week. So after 40, three weeks at 27 and five at 36 are already a relapse, dated to the last week at 27.
 - Exactly half of a gain is enough for a relapse, and exactly a quarter of a fall for a move. Both are compared to 13 digits.
