@@ -282,6 +282,25 @@ pub fn Book.cancel(edit self, name: Name) {
   @measures[at].status = :canceled
 }
 
+pub fn Book.exclude(edit self, name: Name, station: Name) {
+  at = @find_comparison(name, station)
+  @measures[at].left_out.push_unique(station)
+}
+
+pub fn Book.include(edit self, name: Name, station: Name) {
+  at = @find_comparison(name, station)
+  @measures[at].left_out.retain(other => other != station)
+}
+
+// The measure's position, if the circle may choose whether it's compared with this station.
+fn Book.find_comparison(self, name: Name, station: Name) -> Size {
+  at = @find_measure(name)
+  _ = @place_on_line(station)
+  if not @measures[at].is_in_place() { fail Refusal.not_in_place(name) }
+  if @measures[at].plan.station == station { fail Refusal.own_station(name, station) }
+  at
+}
+
 // Only the agenda knows which measures are ready, so package.stet lets nothing else call this.
 pub fn Book.make_standard(edit self, positions: [Size]) {
   claim @measures.size == old @measures.size and every at, was in old @measures {

@@ -1,6 +1,6 @@
 import random
 import ./helpers {
-  history, jig_book, jig_book_beside, new_book, start, stop, swinging, swinging_book,
+  history, jig_book, jig_book_beside, named, new_book, start, stop, swinging, swinging_book,
   swinging_book_beside, swinging_history, tally,
 }
 import ./station { Count }
@@ -374,6 +374,38 @@ test "a good run doesn't hide a move to a station that only checks a sample" {
 test "a station that the defects moved to isn't untouched" {
   expect first_finding(jig_book_beside([10, 10, 10], "paint", 5, [30, 30, 30])).evidence.trend
     is none
+}
+
+test "a fix is judged against the stations that aren't left out, for better or worse" {
+  // Paint echoes the jig's fall, from 40 burrs a week to 10.
+  for (usual, later, out, with_both, expected) in [
+    (5, 5, "paint", Verdict.fell_elsewhere_too, Verdict.held),
+    (40, 10, "paint", :fell_elsewhere_too, :fell_elsewhere_too),
+    (90, 90, "press", :held, :fell_elsewhere_too),
+  ] {
+    var book = new_book()
+    history(edit book, "press", usual, weeks_of(3, later))
+    for station in ["weld", "paint"] { history(edit book, station, 40, [10, 10, 10]) }
+    start(edit book, "jig")
+    expect verdict(book) == with_both
+    book.exclude(named("jig"), named(out))
+    expect verdict(book) == expected
+  }
+}
+
+test "leaving a station out may leave none to compare with" {
+  var book = beside_press(40, 10)
+  book.exclude(named("jig"), named("press"))
+  expect first_finding(book).evidence.trend is none
+  expect verdict(book) == :held
+}
+
+test "leaving a station out doesn't hide a move to it, even a possible one" {
+  for (burrs, expected) in [(70, Verdict.possibly_moved), (90, :moved_downstream)] {
+    var book = swinging_book_beside([40, 40, 40], "paint", 10, weeks_of(3, burrs))
+    book.exclude(named("jig"), named("paint"))
+    expect verdict(book) == expected
+  }
 }
 
 test "a fall only holds if it's beyond the swing" {

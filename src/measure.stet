@@ -88,6 +88,7 @@ pub data Measure {
   baseline: Baseline,
   status: Status,
   has_withdrawn_results: Bool = false,  // A tally that counted toward it was erased or replaced.
+  left_out: List<Name> = [],            // Stations that the circle says aren't untouched by it.
 }
 
 pub fn Measure.is_in_place(self) -> Bool { @status is :on_trial | :standard }

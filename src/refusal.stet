@@ -27,6 +27,7 @@ pub type Refusal =
   | has_results(measure: Name)
   | had_results(measure: Name)
   | not_in_place(measure: Name)
+  | own_station(measure: Name, station: Name)
   | not_ready(measure: Name, section: Text)
 
 pub fn Refusal.message(self) -> Text {
@@ -61,6 +62,7 @@ pub fn Refusal.message(self) -> Text {
     :had_results(measure) =>
       "{measure} had results that were since erased or corrected, so it can only be stopped"
     :not_in_place(measure) => "{measure} is no longer in place"
+    :own_station(measure, station) => "{station} is {measure}'s own station"
     :not_ready(measure, section) =>
       "{measure} can't be adopted. It's on the agenda under: {section}"
   }

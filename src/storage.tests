@@ -1,4 +1,4 @@
-import ./helpers { new_book, start, swinging_history }
+import ./helpers { named, new_book, start, swinging_history }
 import ./measure { Plan, Positive }
 import ./name { Name }
 import ./station { Count, Tally }
@@ -38,5 +38,12 @@ test "a measure's swings read back as they were saved" {
   var book = new_book()
   for station in ["weld", "paint"] { swinging_history(edit book, station, 100, 14, []) }
   start(edit book, "jig")
+  expect json.decode_saved<Book>(encode(book)) == book
+}
+
+test "the stations that are left out read back as they were saved" {
+  var book = new_book()
+  start(edit book, "jig", baseline_weeks: 0)
+  for station in ["paint", "press"] { book.exclude(named("jig"), named(station)) }
   expect json.decode_saved<Book>(encode(book)) == book
 }

@@ -45,6 +45,7 @@ pub fn Trend.beside(book: Book, measure: Measure, results: [Reading], moved_to: 
   var own_before = 0.0, own_after = 0.0
   for station in book.stations {
     baseline = measure.baseline.others.get(station.name) else continue
+    if measure.left_out.has(station.name) { continue }
     if moved_to.any(rise => rise.station == station.name) { continue }
 
     // A station that gets its own measure later still speaks for the weeks before that.
