@@ -82,6 +82,10 @@ pub fn Book.stations_after(self, name: Name) -> [Station] {
   @stations[@place_on_line(name) + 1..]
 }
 
+pub fn Book.in_line_order(self, names: [Name]) -> List<Name> {
+  @stations.map(station => station.name).filter(name => names.has(name))
+}
+
 // The counts of the defects that a typed tally leaves out. A correction keeps them. Otherwise, as
 // on a check sheet, a type that has no marks wasn't seen, unless nobody was counting it that week.
 pub fn Book.default_counts(

@@ -21,7 +21,7 @@ pub fn of_agenda(book: Book) -> Text {
 
     text += "\n{section.title.upper_ascii()}\n"
     if listed.is_empty() { text += "  None.\n" }
-    text += listed.map(item => item_text(item)).join("\n")
+    text += listed.map(item => item_text(book, item)).join("\n")
   }
 
   text
@@ -30,7 +30,7 @@ pub fn of_agenda(book: Book) -> Text {
 // A measure's agenda item, and then the weeks behind it for each measure in that item.
 pub fn of_measure(book: Book, name: Name) -> Text {
   item = agenda.item_with(book, name)
-  var text = "{item.section.title.upper_ascii()}\n{item_text(item)}"
+  var text = "{item.section.title.upper_ascii()}\n{item_text(book, item)}"
   for finding in item.findings {
     text += "\n  {finding.measure.plan.name}, week by week\n"
     text += indented_table(weekly_rows(book, finding.measure))
@@ -100,7 +100,7 @@ fn names_of(findings: [Finding]) -> Text {
   Name.join(findings.map(finding => finding.measure.plan.name), " + ")
 }
 
-fn item_text(item: Item) -> Text {
+fn item_text(book: Book, item: Item) -> Text {
   plan = item.findings[0].measure.plan
   var text = "* {names_of(item.findings)}: {plan.defect} at {plan.station}\n"
   if item.findings.size > 1 {
@@ -109,7 +109,7 @@ fn item_text(item: Item) -> Text {
 
   for finding in item.findings {
     text += "  {status_text(finding.measure)}\n"
-    if finding.measure.is_in_place() { text += indented_table(finding_rows(finding)) }
+    if finding.measure.is_in_place() { text += indented_table(finding_rows(book, finding)) }
   }
 
   for finding in item.findings {
@@ -154,12 +154,12 @@ table sentence(verdict: Verdict) -> Str {
   :held               => "The defects clearly fell, and have stayed down."
 }
 
-fn finding_rows(finding: Finding) -> List<List<Text>> {
+fn finding_rows(book: Book, finding: Finding) -> List<List<Text>> {
   (plan, evidence) = (finding.measure.plan, finding.evidence)
   var rows = if finding.verdict is :no_baseline {
     List<List<Text>>()
   } else {
-    evidence_rows(evidence, finding.measure.baseline)
+    evidence_rows(evidence, finding.measure.baseline, book.in_line_order(finding.measure.left_out))
   }
 
   made = evidence.overall.after.units
@@ -172,7 +172,7 @@ fn finding_rows(finding: Finding) -> List<List<Text>> {
   rows
 }
 
-fn evidence_rows(evidence: Evidence, frozen: Baseline) -> List<List<Text>> {
+fn evidence_rows(evidence: Evidence, frozen: Baseline, left_out: [Name]) -> List<List<Text>> {
   var rows: List<List<Text>> = [["Baseline", rate_text(evidence.overall.before)]]
   if frozen.swing is some(swing) { rows.push(["Swing", swing_text(swing)]) }
   if evidence.results.is_empty() { return rows }
@@ -196,6 +196,7 @@ fn evidence_rows(evidence: Evidence, frozen: Baseline) -> List<List<Text>> {
   }
 
   rows.push(["Untouched", untouched])
+  if not left_out.is_empty() { rows.push(["Left out", Name.join(left_out, ", ")]) }
   if evidence.setback is some(setback) {
     rows.push(["Earlier", "{rate_text(setback.before)}, before {setback.measure} began"])
   }

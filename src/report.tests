@@ -25,7 +25,7 @@ test "a success names those that share it, and says what couldn't be checked" {
   stop(edit book, "training", 4)
   expect heading(book)
     == "Agenda, with tallies up to 1970-W08\nThat week is missing from: press, paint\n"
-  expect item_text(agenda.items(book)[0]) == """
+  expect item_text(book, agenda.items(book)[0]) == """
     * jig + training: burr at weld
       These overlap and cannot be told apart, so none of them gets sole credit.
       jig began in 1970-W05, and is on trial.
@@ -75,6 +75,28 @@ test "the reason for having no trend is true, whether press is clean, silent or 
     expect of_measure(book, named("jig"))
       .contains("Untouched   none with enough counts of this defect to compare with\n")
   }
+}
+
+test "the stations that are left out follow the untouched ones, in line order" {
+  var book = jig_book_beside([10, 10, 10], "press", 40, [40, 40, 40])
+  book.exclude(named("jig"), named("paint"))
+  book.add_station(named("saw"), named("press"))
+  book.exclude(named("jig"), named("saw"))
+  expect of_agenda(book).contains("Untouched   unchanged at press\n    Left out    saw, paint\n")
+
+  book.exclude(named("jig"), named("press"))
+  expect of_measure(book, named("jig"))
+    .contains("of this defect to compare with\n    Left out    saw, press, paint\n")
+}
+
+test "with no Untouched row, there's no Left out row" {
+  var book = jig_book([10, 10, 10])
+  start(edit book, "sign", baseline_weeks: 0)
+  start(edit book, "untried", 7)
+  for name in ["jig", "sign", "untried"] { book.exclude(named(name), named("paint")) }
+  stop(edit book, "jig", 7)
+  text = of_agenda(book)
+  expect not text.contains("Untouched") and not text.contains("Left out")
 }
 
 test "a move says where to, and an unfinished trial says how far it has got" {
