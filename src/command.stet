@@ -25,6 +25,9 @@ pub type Command =
   | stop(week: Week, measure: Name, StopOptions)
   | unstop(measure: Name)  // undo a stop that was entered by mistake
   | cancel(measure: Name)  // strike out a mistaken measure, before it has results
+  // leave a station out of the untouched ones that a measure is compared with
+  | exclude(measure: Name, station: Name)
+  | include(measure: Name, station: Name)  // put such a station back
 
 pub Command is cli.Cli
 

@@ -257,6 +257,14 @@ fn run(command: Command, this_week: Week) -> Text {
       storage.update((edit book) => book.cancel(name))
       "Canceled {name}.\n"
     }
+    :exclude(name, station) => {
+      storage.update((edit book) => book.exclude(name, station))
+      "Left {station} out of the comparison for {name}.\n"
+    }
+    :include(name, station) => {
+      storage.update((edit book) => book.include(name, station))
+      "Put {station} back in the comparison for {name}.\n"
+    }
   }
 }
 
