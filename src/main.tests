@@ -892,6 +892,24 @@ test "a stop is held to the rules, whether the other measure has results, had th
   expect_like_model(late_start + stories[each(0..6)] + [stop, stop])
 }
 
+test "the rules are kept with a station left out, whether it echoes a fix or takes its defects"
+    with scenarios {
+  stories: List<List<Step>> = [
+    [:tally(:weld, 3, :bad, false), :adopt(:jig)],
+    [:adopt(:jig), :tally(:press, 4, :bad, false), :stop(:jig, 4, false), :unstop(:jig)],
+    [
+      :tally(:weld, 1, :bad, true),
+      :tally(:weld, 3, :clean, false),
+      :start(:oil, :press, 2, false),
+      :choose(:oil, :weld, true),
+      :adopt(:oil),
+    ],
+  ]
+
+  left_out: List<Step> = [:choose(:jig, :weld, true), :choose(:die, :weld, true)]
+  expect_like_model(left_out + stories[each(0..3)] + [Step.choose(:jig, :weld, false)])
+}
+
 test "a book is never replaced, even a damaged one" with scenarios {
   with_book(() => {
     expect_refusal("init saw", "this folder already has a circle.json")

@@ -23,6 +23,7 @@ pub type Step =
   | unstop(fix: Fix)
   | cancel(fix: Fix)
   | adopt(fix: Fix)
+  | choose(fix: Fix, place: Place, is_left_out: Bool)
 
 fn required_units(is_long: Bool) -> Int {
   if is_long { 1001 } else { 1000 }
@@ -45,6 +46,8 @@ pub fn Step.command(self) -> Text {
     :unstop(fix) => "unstop {fix.name}"
     :cancel(fix) => "cancel {fix.name}"
     :adopt(fix) => "adopt {fix.name}"
+    :choose(fix, place, true) => "exclude {fix.name} {place.name}"
+    :choose(fix, place, false) => "include {fix.name} {place.name}"
   }
 }
 
@@ -58,6 +61,7 @@ data Trial {
   was_clean_downstream: Bool,
   state: State = :on_trial,
   has_had_results: Bool = false,
+  left_out: Place? = none,  // There's only one other place.
 }
 
 fn Trial.ran_in(self, week: Int) -> Bool {
@@ -150,6 +154,11 @@ pub fn Circle.apply(edit self, step: Step, agenda: Str) -> Bool {
       if trial.has_had_results { return false }
       trial.state = :canceled
     }
+    :choose(fix, place, is_left_out) => {
+      edit trial = @trials.get(fix) else return false
+      if trial.state is :stopped(_) | :canceled or place == trial.place { return false }
+      trial.left_out = if is_left_out { place } else { none }
+    }
     :adopt(fix) => {
       if @trials.get(fix)?.state is not some(:on_trial | :standard) { return false }
       item = Item.with_fix(agenda, fix)
@@ -212,7 +221,7 @@ pub fn Circle.expect_shared_credit(self, adopted: Fix, announcement: Str) {
   }
 }
 
-// Holds the printed agenda to the first five rules.
+// Holds the printed agenda to the first five rules, and to the stations that were left out.
 pub fn Circle.expect_fair(self, agenda: Str) {
   for fix, trial in @trials {
     item = Item.with_fix(agenda, fix)
@@ -242,6 +251,13 @@ pub fn Circle.expect_fair(self, agenda: Str) {
     expect said.contains("Baseline {frozen}.0 per 1,000 ({frozen} in 1,000)")
 
     results = @results(trial, trial.place)
+    if trial.left_out is some(place) and not results.is_empty() {
+      expect said.contains("of this defect to compare with|Left out {place.name}|")
+      expect not said.contains("more than at untouched stations")
+    } else {
+      expect not said.contains("Left out")
+    }
+
     if item.offers(fix) or said.contains("stayed down") {
       expect results.sum(level => level.units) >= trial.required
       expect trial.baseline == :bad and results.last() == :clean

@@ -208,3 +208,62 @@ test "the printed agenda never offers a fix early or alone" (steps: List<Step>) 
     if units < required { expect not ready.contains("  {name} began") }
   }
 }
+
+type Burrs = Int where 0 <= it <= 60
+type Fix = jig | poster | die
+data History { usual: Burrs, later: [Burrs; 4] }
+data Choice { fix: Fix, place: Place, is_left_out: Bool }
+
+fn History.enter(self, edit book: Book, place: Place) {
+  history(edit book, place.name, @usual, @later.map(burrs => Count(burrs)))
+}
+
+// Jig and poster overlap at weld, and press is untouched until it gets the die.
+test "a choice of stations is for one measure, hides no bad news, and can be undone" (
+  histories: [History; 3],
+  choices: List<Choice>,
+) {
+  var book = new_book()
+  for at, place in Place.all { histories[at].enter(edit book, place) }
+
+  for name in ["jig", "poster"] { start(edit book, name) }
+  start(edit book, "die", 7, "press")
+  at_first = of_agenda(book)
+
+  for choice in choices {
+    (name, station) = (named(choice.fix.name), named(choice.place.name))
+    if book.measures[book.find_measure(name)].plan.station == station { continue }
+
+    findings = book.measures.map(measure => Finding.of(book, measure))
+    if choice.is_left_out { book.exclude(name, station) } else { book.include(name, station) }
+    for at, was in findings {
+      now = Finding.of(book, book.measures[at])
+      expect now.evidence == Evidence { ..was.evidence, trend: now.evidence.trend }
+      if was.measure.plan.name != name { expect now == was }
+    }
+  }
+
+  for choice in choices {
+    book.include(named(choice.fix.name), named(choice.place.name)) catch :own_station(_, _) {}
+  }
+
+  expect of_agenda(book) == at_first
+}
+
+test "the untouched stations' trend is as if the one that's left out had never counted" (
+  histories: [History; 3],
+  is_upstream: Bool,
+) {
+  out = if is_upstream { Place.press } else { Place.paint }
+  var book = new_book(), without = new_book()
+  for at, place in Place.all {
+    histories[at].enter(edit book, place)
+    if place != out { histories[at].enter(edit without, place) }
+  }
+
+  start(edit book, "jig")
+  start(edit without, "jig")
+  book.exclude(named("jig"), named(out.name))
+  expect Evidence.gather(book, book.measures[0]).trend
+    == Evidence.gather(without, without.measures[0]).trend
+}
