@@ -56,6 +56,21 @@ pub spec fn keeps_overlaps(was: Book, now: Book, name: Name) -> Bool {
   }
 }
 
+// All that differs is whether this measure leaves this station out.
+pub spec fn only_chooses(was: Book, now: Book, name: Name, station: Name, is_out: Bool) -> Bool {
+  at = was.measures.find_where(measure => measure.plan.name == name) else return false
+  identical(now.stations, was.stations)
+    and now.defects == was.defects
+    and now.measures.size == was.measures.size
+    and every k, measure in was.measures {
+      left_out = now.measures[k].left_out
+      identical(now.measures[k], Measure { ..measure, left_out }) and every other: Name {
+        left_out.has(other)
+          == if k == at and other == station { is_out } else { measure.left_out.has(other) }
+      }
+    }
+}
+
 pub fn Book.new(stations: [Name], defects: [Name]) -> Book {
   var book = Book {}
   for name in stations { book.add_station(name) }
@@ -287,11 +302,15 @@ pub fn Book.cancel(edit self, name: Name) {
 }
 
 pub fn Book.exclude(edit self, name: Name, station: Name) {
+  claim if succeeds { only_chooses(old self, self, name, station, true) }
+
   at = @find_comparison(name, station)
   @measures[at].left_out.push_unique(station)
 }
 
 pub fn Book.include(edit self, name: Name, station: Name) {
+  claim if succeeds { only_chooses(old self, self, name, station, false) }
+
   at = @find_comparison(name, station)
   @measures[at].left_out.retain(other => other != station)
 }

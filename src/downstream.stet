@@ -102,7 +102,8 @@ pub spec fn has_moved_beyond_swing(
 }
 
 // `latest` is the end of `results`. A rise has to last into those weeks, so that one that has been
-// dealt with doesn't hold a fix back.
+// dealt with doesn't hold a fix back. Stations that are left out of the comparison are checked too,
+// or leaving one out could hide a move.
 pub fn Downstream.of(
   book: Book,
   measure: Measure,

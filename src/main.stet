@@ -5,7 +5,7 @@ import io
 import json
 import system
 import ./agenda
-import ./book { Book, cancels_none_with_results, keeps_overlaps }
+import ./book { Book, cancels_none_with_results, keeps_overlaps, only_chooses }
 import ./command { Command, DefectCount }
 import ./measure { Baseline, Plan, keeps_baselines }
 import ./name { Name }
@@ -181,6 +181,17 @@ fn run(command: Command, this_week: Week) -> Text {
           or kept.status is :standard
           or (command is :stop(_, name, _) | :unstop(name) | :cancel(name)
             and name == measure.plan.name))
+    }
+  }
+
+  // Only exclude and include change which stations are left out, and they change nothing else.
+  claim before storage.save(now) {
+    last storage.load returned was and match command {
+      :exclude(name, station) => only_chooses(was, now, name, station, true)
+      :include(name, station) => only_chooses(was, now, name, station, false)
+      else => every at, measure in was.measures {
+        now.measures.get(at) is some(kept) and kept.left_out == measure.left_out
+      }
     }
   }
 

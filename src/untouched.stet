@@ -39,6 +39,10 @@ fn was_touched(book: Book, station: Name, defect: Name, first: Week, last: Week)
 // Each station is set against its own baseline, so that work that shifts from a clean station to a
 // dirty one isn't taken for a trend.
 pub fn Trend.beside(book: Book, measure: Measure, results: [Reading], moved_to: [Rise]) -> Trend? {
+  claim if result is some(trend) {
+    every name in trend.stations { not measure.left_out.has(name) }
+  }
+
   defect = measure.plan.defect
   first = (try measure.baseline.own.first()).week
   var stations = List<Name>(), frozen = 0.0, expected = 0.0, seen = 0.0
