@@ -39,3 +39,11 @@ test "$("$PROGRAM" stop 2005-W52 fix2 --correct | tail -n 1)" = "It no longer ov
 grep -qx 'Its swing is 40119.5 times chance, over 26 weeks.' preview
 "$PROGRAM" start 2005-W14 s3 d3 trial --units 1000000000000 > started
 test "$(tail -n +2 preview)" = "$(tail -n +2 started)"
+
+"$PROGRAM" agenda > agenda
+for station in s30 s2; do "$PROGRAM" exclude fix1 "$station" > /dev/null; done
+"$PROGRAM" show fix1 > shown
+grep -qx "    Untouched  unchanged at $(seq -s ', ' -f s%g 3 29)" shown
+grep -qx '    Left out   s2, s30' shown
+for station in s30 s2; do "$PROGRAM" include fix1 "$station" > /dev/null; done
+"$PROGRAM" agenda | cmp - agenda
