@@ -1,8 +1,7 @@
 # Notes
 
 ## Open questions
-- **Should leaving a station out also hide a move to it?** It doesn't. The ticket has the verdict worked out from the remaining stations, but rules 4 and 8 say that a fix that moved its defects is listed and can't be adopted, so they win. A station that's left out is dropped from the untouched ones, and is still checked for a move.
-- **Should `include` undo an adoption that was made while the station was out?** It doesn't, since that was the meeting's decision. The figures and verdict go back to what they'd have been, but the fix stays standard.
+None.
 
 ## Rules that must always hold
 1. A countermeasure's baseline counts never change once it starts.
@@ -16,7 +15,7 @@
 9. No stop parts a measure from one that has had results, unless we say `--correct`.
 10. A measure's swings never change once it starts, and a preview never changes the book.
 11. Once a fall is beyond the swing, swing never takes its relapse or move off the agenda, or lets that fix be adopted.
-12. Once a station is put back, the agenda is as if it had never been left out.
+12. Once a station is put back, the figures and verdicts are as if it had never been left out.
 13. Leaving a station out never changes another measure's figures or verdict.
 
 ## Other rules
@@ -42,6 +41,7 @@
 - If untouched stations count only some of the weeks, and fell by a quarter in those, the fix has to be a quarter below them in those same weeks too.
 - `exclude` and `include` refuse, in this order, an unknown measure, an unknown station, a stopped or canceled measure, and the measure's own station. Repeating either prints the usual line and changes nothing.
 - A station stays out of a measure's comparison, for all its weeks, until `include` puts it back. A book that was saved before `exclude` existed has none left out.
+- `include` doesn't undo an adoption that was made while the station was out, since that was the meeting's decision.
 - `Left out` comes just after `Untouched`, and never without it. It lists every station that's out, in line order, even one that wouldn't have been compared anyway.
 - Each week is tried as the one in which the defects came back. Of those that make a relapse, even a possible one, it's dated to the one with the sharpest rise. It's only possible if none of them begins a fade or a rise beyond the swing.
 - A fade's two trials may begin with a good week. So after 40, three weeks at 27 and five at 36 are already a relapse, dated to the last week at 27.
