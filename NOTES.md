@@ -1,7 +1,7 @@
 # Notes
 
 ## Open questions
-None.
+- **Should a book with a hard link be changed anyway?** It isn't, since a save would split it in two, and tallies that were entered under one name would be missing from the other. But a backup that's made with hard links, as by `cp -l`, then blocks changes until circle.json is replaced by a copy of itself.
 
 ## Rules that must always hold
 1. A countermeasure's baseline counts never change once it starts.
@@ -9,7 +9,7 @@ None.
 3. Two measures that overlap on the same station and defect are always reported together, and neither gets sole credit.
 4. A fix is never offered as a standard if its defects didn't fall, have come back, or seem to have moved downstream, even only possibly.
 5. A relapse is never left off the agenda, even after the fix has become standard.
-6. What we entered is never lost, counted twice or half saved.
+6. What we entered is never lost, counted twice or half saved. Every change that's said to be made is in the book.
 7. Correcting one count never changes another, or a frozen baseline.
 8. A fix that has faded or moved its defects, as README.md describes, is listed as such and can't be adopted.
 9. No stop parts a measure from one that has had results, unless we say `--correct`.

@@ -291,6 +291,8 @@ fn main() -> u8 {
       sheet.BadLine(bad) => report_error(1, "line {bad.line}: {bad.refusal.message()}")
       csv.ParseError(cause) => report_error(1, "{cause}")
       io.Error(cause) => report_error(3, "{cause}")
+      storage.HasHardLink(_) =>
+        report_error(3, "circle.json has a hard link, so it can't be changed. Use a symbolic link")
       json.Error(cause) => report_error(3, "circle.json is damaged: {cause}")
     }
   }

@@ -1,4 +1,6 @@
 // These tests run the real main on a simulated machine.
+import file_details
+import io
 import server/scenarios {
   CommandResult, check_all_or_nothing, check_concurrent, read_file, run_command, write_file,
 }
@@ -942,6 +944,39 @@ test "two commands at once act as if one ran after the other" (first: Change, se
 
 test "whatever fails, the book is the old one or the new one" with scenarios {
   with_book(() => check_all_or_nothing(each(Change.tally, Change.enter).command))
+}
+
+// The book is 2020/circle.json, and circle.json is a symbolic link to it.
+fn with_linked_book(scene: fn()) {
+  with_book(() => {
+    io.make_folders("2020")
+    io.rename("circle.json", "2020/circle.json")
+    file_details.make_symlink("2020/circle.json", "circle.json")
+    scene()
+  })
+}
+
+test "whatever fails, a linked book is the old one or the new one" with scenarios {
+  with_linked_book(() => check_all_or_nothing(Change.tally.command))
+}
+
+test "a link to nothing is no book" with scenarios {
+  with_linked_book(() => {
+    io.remove("2020/circle.json")
+    expect_refusal("defect chip", "there's no circle.json in this folder. Begin one with init")
+  })
+}
+
+test "a book with a hard link can be read, but not changed" with scenarios {
+  with_book(() => {
+    file_details.make_hard_link("circle.json", "other.json")
+    expect run_command(each(Change.all).command) == CommandResult {
+      exit_code: 3,
+      stderr: "fixhold: circle.json has a hard link, so it can't be changed. Use a symbolic link\n",
+    }
+
+    expect output_of("sheet") == "week,station,units,burr,dent\n2020-W01,weld,1000,40,0\n"
+  })
 }
 
 test "whatever fails, a new book is whole or absent" with scenarios {

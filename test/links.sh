@@ -57,6 +57,12 @@ ln -s kept_in/line-a.json books/2025/circle.json
 ln -s books/2025/kept_in/line-a.json circle.json
 race .:0 books/2025:0
 
+begin beside
+mv books/2025/circle.json books/2025/line-a.json
+ln -s line-a.json books/2025/circle.json
+ln -s books/2025/line-a.json circle.json
+race .:0 books/2025:0
+
 begin folder
 ln -s books/2025 current
 ln -s current/circle.json circle.json
