@@ -461,6 +461,71 @@ test "a standard that has faded is a relapse from its sixth week, and not its fi
   })
 }
 
+test "a measure that only ends one bad week can't be told apart, but a real fix is ready"
+    with scenarios {
+  scenarios.run(main, autostart: false, () => {
+    output_of("init press -d burr -d dent -d chip -d crack")
+    for at, (usual, cracks) in [(20, 400), (20, 410), (20, 390), (100, 400), (30, 350)] {
+      output_of(
+        "tally 2024-W{at + 1} press 1000 burr={usual} dent={usual} chip={usual} crack={cracks}"
+      )
+    }
+
+    tally_weeks(6, 8, "press 1000 burr=20 dent=5 chip=20 crack=300")
+    output_of("start 2024-W05 press burr poster --units 3000")
+    output_of("start 2024-W05 press dent guide --units 3000")
+    output_of("start 2024-W05 press chip regrind --units 3000 --baseline-weeks 1")
+    output_of("start 2024-W05 press crack anneal --units 3000")
+    expect output_of("agenda") == """
+      Agenda, with tallies up to 2024-W08
+
+      READY TO BECOME STANDARD
+      * guide: dent at press
+        guide began in 2024-W05, and is on trial.
+          Baseline   40.0 per 1,000 (160 in 4,000)
+          Since      5.0 per 1,000 (15 in 3,000), down 88%
+          Untouched  none with enough counts of this defect to compare with
+          Verdict    The defects clearly fell, and have stayed down.
+        To decide: adopt guide?
+
+      * regrind: chip at press
+        regrind began in 2024-W05, and is on trial.
+          Baseline   100.0 per 1,000 (100 in 1,000)
+          Since      20.0 per 1,000 (60 in 3,000), down 80%
+          Untouched  none with enough counts of this defect to compare with
+          Verdict    The defects clearly fell, and have stayed down.
+        To decide: adopt regrind?
+
+      * anneal: crack at press
+        anneal began in 2024-W05, and is on trial.
+          Baseline   400.0 per 1,000 (1,600 in 4,000)
+          Since      300.0 per 1,000 (900 in 3,000), down 25%
+          Untouched  none with enough counts of this defect to compare with
+          Verdict    The defects clearly fell, and have stayed down.
+        To decide: adopt anneal?
+
+      RELAPSES
+        None.
+
+      DEFECTS THAT SEEM TO HAVE MOVED DOWNSTREAM
+        None.
+
+      CANNOT BE TOLD APART FROM ANOTHER CHANGE
+      * poster: burr at press
+        poster began in 2024-W05, and is on trial.
+          Baseline   40.0 per 1,000 (160 in 4,000)
+          Since      20.0 per 1,000 (60 in 3,000), down 50%
+          Untouched  none with enough counts of this defect to compare with
+          Verdict    The defects fell, but perhaps only because the baseline had one bad week.
+
+      """
+    expect_refusal(
+      "adopt poster",
+      "poster can't be adopted. It's on the agenda under: Cannot be told apart from another change",
+    )
+  })
+}
+
 // Up to 2024-W29, press had as many of each defect, and paint had only dents.
 const usual_at_press: List<Int> = [
   200, 10, 100, 120, 85, 110, 75, 105, 130, 95, 160, 115, 100, 70, 110, 125, 90, 52, 80, 120, 95,
