@@ -2,7 +2,8 @@
 import ./book { Book }
 import ./evidence { Evidence }
 import ./measure { Measure, Plan, is_whole_trial }
-import ./rate { Rate }
+import ./rate { Change, Rate, rate_of }
+import ./station { Reading }
 import ./swing { Swing }
 import ./week { Week }
 
@@ -103,6 +104,15 @@ spec fn beats_any_trend(evidence: Evidence, swing: Swing?) -> Bool {
       and not trend.was_only_matched())
 }
 
+// The baseline's worst week is a clear rise over its others, and `since` is no clear fall from
+// them.
+spec fn rests_on_one_week(baseline: [Reading], since: Rate) -> Bool {
+  worst = baseline.find_max_by(week => F64(week.defects) / F64(week.units)) else return false
+  others = rate_of(baseline[..worst] + baseline[worst + 1..])
+  Change { before: others, after: rate_of([baseline[worst]]) }.is_clear_rise()
+    and not Change { before: others, after: since }.is_clear_fall()
+}
+
 pub spec fn Verdict.is_bad_news(self) -> Bool {
   self is :relapsed | :moved_downstream | :possibly_relapsed | :possibly_moved
 }
@@ -132,7 +142,8 @@ pub fn Finding.of(book: Book, measure: Measure) -> Finding {
       == (measure.status is :on_trial | :standard
         and supports(result.evidence, book, measure)
         and beats_any_trend(result.evidence, measure.baseline.swing)
-        and result.evidence.setback is none)
+        and result.evidence.setback is none
+        and not rests_on_one_week(measure.baseline.own, result.evidence.overall.after))
   }
 
   evidence = Evidence.gather(book, measure)

@@ -108,6 +108,28 @@ test "later weeks are compared with the frozen baseline, and not with corrected 
   expect verdict(book) == :no_clear_fall
 }
 
+// From 40 a week, any week that raises the baseline by a third is a clear rise.
+type Usual = Int where 40 <= it <= 200
+type Outbreak = Int where 0 <= it <= 2000
+type OtherWeeks = Int where 1 <= it <= 4  // Too few to measure a swing.
+
+test "whatever one week of the baseline had, a measure only holds if it beats the usual rate" (
+  usual: Usual,
+  outbreak: Outbreak,
+  others: OtherWeeks,
+  place: Run,
+  more_weeks: Run,
+  does_work: Bool,
+) {
+  var book = new_book()
+  var baseline = weeks_of(others, usual)
+  baseline.insert(place % (others + 1), usual + outbreak)
+  tally(edit book, "weld", 4 - baseline.size, baseline)
+  tally(edit book, "weld", 5, weeks_of(3 + more_weeks, if does_work { usual / 4 } else { usual }))
+  start(edit book, "jig", baseline_weeks: baseline.size)
+  expect (verdict(book) == :held) == does_work
+}
+
 type Place = press | weld | paint
 type EarlyWeek = Int where -2 <= it <= 4
 data Correction { place: Place, week: EarlyWeek, units: Count, burrs: Count }
