@@ -55,7 +55,8 @@ fn section_for(findings: [Finding]) -> Section {
     return :ready
   }
 
-  if findings.size > 1 or findings[0].verdict is :fell_elsewhere_too | :follows_setback {
+  if findings.size > 1
+      or findings[0].verdict is :fell_elsewhere_too | :follows_setback | :follows_bad_week {
     return :confounded
   }
 

@@ -20,6 +20,7 @@ pub type Verdict =
   | within_swing
   | fell_elsewhere_too
   | follows_setback
+  | follows_bad_week
   | held
 
 pub data Finding { measure: Measure, evidence: Evidence, verdict: Verdict }
@@ -69,7 +70,20 @@ fn decide(measure: Measure, evidence: Evidence) -> Verdict {
   }
 
   if evidence.setback is not none { return :follows_setback }
+  if only_ends_bad_week(measure.baseline.own, evidence.overall.after) { return :follows_bad_week }
   :held
+}
+
+// A circle is likeliest to start a measure just after a bad week, which may have ended by itself.
+// A baseline of one week has no others, and nothing is a clear rise over those.
+fn only_ends_bad_week(baseline: [Reading], since: Rate) -> Bool {
+  claim result == rests_on_one_week(baseline, since)
+
+  at = baseline.find_max_by(week => F64(week.defects) / F64(week.units)) else return false
+  worst = Rate.over([baseline[at]])
+  others = Rate.over(baseline).minus(worst)
+  Change { before: others, after: worst }.is_clear_rise()
+    and not Change { before: others, after: since }.is_clear_fall()
 }
 
 pub spec fn has_required_units(book: Book, plan: Plan) -> Bool {

@@ -151,6 +151,7 @@ table sentence(verdict: Verdict) -> Str {
   :within_swing       => "The defects fell, but not beyond the ordinary swing."
   :fell_elsewhere_too => "The defects fell, but not clearly more than at untouched stations."
   :follows_setback    => "The defects fell, but perhaps only because another measure stopped."
+  :follows_bad_week   => "The defects fell, but perhaps only because the baseline had one bad week."
   :held               => "The defects clearly fell, and have stayed down."
 }
 
