@@ -417,6 +417,55 @@ test "a fix whose defects turn up at a busier station is under the moves" with s
   })
 }
 
+test "a move is seen while the fix's own station is idle, and isn't hidden by those weeks"
+    with scenarios {
+  scenarios.run(main, autostart: false, () => {
+    output_of("init press weld -d burr -d dent")
+    tally_weeks(1, 4, "press 1000 burr=40 dent=40")
+    tally_weeks(5, 5, "press 1000 burr=25 dent=25")
+    tally_weeks(6, 8, "press 1000 burr=10 dent=10")
+    tally_weeks(9, 10, "press 0")
+    tally_weeks(1, 4, "weld 1000 burr=10 dent=10")
+    tally_weeks(5, 5, "weld 1000 burr=10 dent=25")
+    tally_weeks(6, 8, "weld 1000 burr=10 dent=40")
+    tally_weeks(9, 11, "weld 1000 burr=60 dent=10")
+    output_of("start 2024-W05 press burr jig --units 3000")
+    output_of("start 2024-W05 press dent guide --units 3000")
+    expect output_of("agenda") == """
+      Agenda, with tallies up to 2024-W11
+      That week is missing from: press
+
+      READY TO BECOME STANDARD
+        None.
+
+      RELAPSES
+        None.
+
+      DEFECTS THAT SEEM TO HAVE MOVED DOWNSTREAM
+      * jig: burr at press
+        jig began in 2024-W05, and is on trial.
+          Baseline   40.0 per 1,000 (160 in 4,000)
+          Since      10.0 per 1,000 (30 in 3,000), down 75%
+          Untouched  none with enough counts of this defect to compare with
+          At weld    60.0 per 1,000 (180 in 3,000), up from 10.0
+          Verdict    The defects fell here, but rose further down the line.
+
+      * guide: dent at press
+        guide began in 2024-W05, and is on trial.
+          Baseline   40.0 per 1,000 (160 in 4,000)
+          Since      10.0 per 1,000 (30 in 3,000), down 75%
+          Untouched  none with enough counts of this defect to compare with
+          At weld    40.0 per 1,000 (120 in 3,000), up from 10.0
+          Verdict    The defects fell here, but rose further down the line.
+
+      """
+    expect_refusal(
+      "adopt jig",
+      "jig can't be adopted. It's on the agenda under: Defects that seem to have moved downstream",
+    )
+  })
+}
+
 test "a standard that has faded is a relapse from its sixth week, and not its fifth"
     with scenarios {
   scenarios.run(main, autostart: false, () => {
