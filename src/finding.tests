@@ -441,6 +441,31 @@ test "weeks in which a later station counts next to nothing neither end a move n
   }
 }
 
+// What weld did in a week.
+type Shift = worked | idle | no_tally
+type Shifts = List<Shift> where it.size <= 12
+
+test "a later station's latest trial shows a move, whichever weeks the fix's own station worked" (
+  first_week: Run,
+  shifts: Shifts,
+  good_weeks: Run,
+  more_bad_weeks: Run,
+  has_moved: Bool,
+) {
+  at_paint = weeks_of(good_weeks, 5) + weeks_of(3 + more_bad_weeks, if has_moved { 35 } else { 5 })
+  var book = jig_book_beside([], "paint", 5, at_paint)
+  for at, shift in shifts + [Shift.worked, :worked, :worked] {
+    match shift {
+      :worked => tally(edit book, "weld", 5 + first_week + at, [10])
+      :idle => tally(edit book, "weld", 5 + first_week + at, [0], units: 0)
+      :no_tally => {}
+    }
+  }
+
+  expect verdict(book) == if has_moved { :moved_downstream } else { :held }
+  expect first_finding(book).evidence.downstream.unchecked.is_empty()
+}
+
 test "a good run doesn't hide a move to a station that only checks a sample" {
   var book = jig_book_beside(weeks_of(33, 10), "paint", 10, [])
   tally(edit book, "paint", 5, weeks_of(30, 1) + weeks_of(3, 4), units: 100)

@@ -987,9 +987,10 @@ test "the rules are kept through a relapse, a move, and a try at sole credit" wi
     [:tally(:weld, 3, :bad, false), :adopt(:jig), :erase(:weld, 1), :adopt(:jig)],
     [:erase(:press, 3), :cancel(:die), :tally(:press, 3, :clean, false), :adopt(:jig)],
     [:stop(:die, 2, false), :adopt(:jig)],
+    [:tally(:weld, 4, :bad, false), :adopt(:jig), :tally(:press, 4, :idle, false), :adopt(:jig)],
   ]
 
-  expect_like_model(stories[each(0..4)])
+  expect_like_model(stories[each(0..5)])
 }
 
 test "a stop is held to the rules, whether the other measure has results, had them or has none"
