@@ -9,8 +9,11 @@ import ./swing { Swing }
 // A smaller rise than this share of the fall doesn't explain where the defects went.
 const smallest_share = 0.25
 
-// `weeks` is how many weeks are behind the later rate.
-pub data Rise { station: Name, change: Change, weeks: Int }
+// From a later station's baseline to its rate in some of its latest `weeks`.
+pub data Stretch { change: Change, weeks: Int }
+
+// A station's largest rise in rate, and its largest in defects a week, which may be in other weeks.
+pub data Rise { station: Name, in_rate: Stretch, a_week: Stretch }
 
 pub data Downstream {
   moved_to: List<Rise>,
@@ -27,14 +30,13 @@ spec fn weekly_increase(change: Change, weeks: Int) -> F64 {
   increase(change) * (F64(change.after.units) / F64(weeks))
 }
 
-spec fn rise_in(
-  station: Name,
+spec fn rises_in(
   plan: Plan,
   before: Rate,
   counted: [Reading],
   weeks: Int,
   swing: Swing?,
-) -> Rise? {
+) -> [Stretch] {
   (trial_weeks, last_weeks) = (latest_weeks(plan, counted), counted.last_items(max(weeks, 0)))
   overall = Change { before, after: rate_of(counted) }
   trial = Change { before, after: rate_of(trial_weeks) }
@@ -42,19 +44,29 @@ spec fn rise_in(
   if not (overall.is_rise_beyond(swing)
       or trial.is_rise_beyond(swing)
       or lately.is_rise_beyond(swing)) {
-    return none
+    return []
   }
 
   rise = if lately.is_rise_beyond(swing) {
-    Rise { station, change: lately, weeks: last_weeks.size }
+    Stretch { change: lately, weeks: last_weeks.size }
   } else {
-    Rise { station, change: trial, weeks: trial_weeks.size }
+    Stretch { change: trial, weeks: trial_weeks.size }
   }
 
-  if increase(rise.change) > 0.0 { rise } else { none }
+  if increase(rise.change) > 0.0 { [rise] } else { [] }
 }
 
-// From a station's frozen baseline to its tallies for the weeks of the results.
+spec fn largest_of(station: Name, rises: [Stretch]) -> Rise? {
+  in_rate = try rises.max_by(rise => F64(rise.change.after.defects) / F64(rise.change.after.units))
+  Rise {
+    station,
+    in_rate,
+    a_week: try rises.max_by(rise => weekly_increase(rise.change, rise.weeks)),
+  }
+}
+
+// From a station's frozen baseline to its tallies for the weeks of the results, and to all of its
+// own since the measure began.
 spec fn rise_at(
   station: Station,
   measure: Measure,
@@ -62,15 +74,20 @@ spec fn rise_at(
   latest: [Reading],
   swing: Swing?,
 ) -> Rise? {
-  before = rate_of(measure.baseline.others.get(station.name) else [])
-  counted = station.tallied_beside(measure.plan.defect, results)
+  (plan, before) = (measure.plan, rate_of(measure.baseline.others.get(station.name) else []))
+  shared = station.tallied_beside(plan.defect, results)
+  counted = station.readings_after(plan.defect, plan.started)
   if before.units == 0 or counted.size == 0 { return none }
-  rise_in(station.name, measure.plan, before, counted, latest.size, swing)
+  largest_of(
+    station.name,
+    rises_in(plan, before, shared, latest.size, swing)
+      + rises_in(plan, before, counted, latest.size, swing),
+  )
 }
 
 spec fn account_for(rises: [Rise], own: Change, weeks: Int) -> Bool {
-  in_rate = rises.sum(rise => increase(rise.change))
-  a_week = rises.sum(rise => weekly_increase(rise.change, rise.weeks))
+  in_rate = rises.sum(rise => increase(rise.in_rate.change))
+  a_week = rises.sum(rise => weekly_increase(rise.a_week.change, rise.a_week.weeks))
   own.is_clear_fall()
     and (reaches(in_rate, -increase(own) * 0.25)
       or reaches(a_week, -weekly_increase(own, weeks) * 0.25))
@@ -127,16 +144,20 @@ pub fn Downstream.of(
     }))
 
     before = Rate.over(measure.baseline.others.get(station.name) else [])
-    counted = station.readings_beside(measure.plan.defect, results)
+    counted = station.readings_after(measure.plan.defect, measure.plan.started)
     if before.units == 0 or counted.is_empty() {
       unchecked.push(station.name)
       continue
     }
 
     (name, plan, weeks) = (station.name, measure.plan, latest.size)
+    shared = station.readings_beside(plan.defect, results)
     swing = measure.baseline.later_swings.get(name)
-    if lasting_rise(name, plan, before, counted, weeks, none) is some(rise) { rises.push(rise) }
-    if lasting_rise(name, plan, before, counted, weeks, swing) is some(rise) {
+    if largest_rise(name, plan, before, shared, counted, weeks, none) is some(rise) {
+      rises.push(rise)
+    }
+
+    if largest_rise(name, plan, before, shared, counted, weeks, swing) is some(rise) {
       beyond_swing.push(rise)
     }
   }
@@ -148,17 +169,41 @@ pub fn Downstream.of(
   Downstream { moved_to, is_beyond_swing, unchecked }
 }
 
-// This goes by the station's own latest weeks. A few of them can show a rise, but it takes a whole
-// trial to show that one is over, so counting little or nothing doesn't end it.
-fn lasting_rise(
+// `counted` is all of the station's weeks, since it may work through a batch while the measure's
+// own is idle. `shared` is those that both counted, whose figure is the one that's kept in a tie.
+fn largest_rise(
   station: Name,
+  plan: Plan,
+  before: Rate,
+  shared: [Reading],
+  counted: [Reading],
+  weeks: Size,
+  swing: Swing?,
+) -> Rise? {
+  claim result == largest_of(
+    station,
+    rises_in(plan, before, shared, weeks, swing) + rises_in(plan, before, counted, weeks, swing),
+  )
+
+  rises = lasting_rises(plan, before, shared, weeks, swing)
+    + lasting_rises(plan, before, counted, weeks, swing)
+  Rise {
+    station,
+    in_rate: try rises.max_by(rise => rise.change.after.per_unit()),
+    a_week: try rises.max_by(rise => rise.change.weekly_rise(rise.weeks)),
+  }
+}
+
+// This goes by the latest of these weeks. A few of them can show a rise, but it takes a whole trial
+// to show that one is over, so counting little or nothing doesn't end it.
+fn lasting_rises(
   plan: Plan,
   before: Rate,
   counted: [Reading],
   weeks: Size,
   swing: Swing?,
-) -> Rise? {
-  claim result == rise_in(station, plan, before, counted, weeks, swing)
+) -> List<Stretch> {
+  claim result == rises_in(plan, before, counted, weeks, swing)
 
   overall = Change { before, after: Rate.over(counted) }
   last_weeks = counted.last_items(weeks)
@@ -166,9 +211,9 @@ fn lasting_rise(
   taken = if lately.is_rise_beyond(swing) { last_weeks } else { latest_trial(plan, counted) }
   change = Change { before, after: Rate.over(taken) }
   if (overall.is_rise_beyond(swing) or change.is_rise_beyond(swing)) and change.rise() > 0.0 {
-    Rise { station, change, weeks: taken.size }
+    [Stretch { change, weeks: taken.size }]
   } else {
-    none
+    []
   }
 }
 
@@ -178,10 +223,10 @@ fn explain_fall(rises: [Rise], own: Change, weeks: Size) -> Bool {
   claim result == account_for(rises, own, weeks)
 
   if not own.is_clear_fall() { return false }
-  in_rate = rises.sum(rise => rise.change.rise())
-  a_week = rises.sum(rise => rise.change.weekly_rise(rise.weeks))
-  prove identical(in_rate, rises.sum(rise => increase(rise.change)))
-  prove identical(a_week, rises.sum(rise => weekly_increase(rise.change, rise.weeks)))
+  in_rate = rises.sum(rise => rise.in_rate.change.rise())
+  a_week = rises.sum(rise => rise.a_week.change.weekly_rise(rise.a_week.weeks))
+  prove identical(in_rate, rises.sum(rise => increase(rise.in_rate.change)))
+  prove identical(a_week, rises.sum(rise => weekly_increase(rise.a_week.change, rise.a_week.weeks)))
   prove identical(own.weekly_rise(weeks), weekly_increase(own, weeks))
   reaches(in_rate, -own.rise() * smallest_share)
     or reaches(a_week, -own.weekly_rise(weeks) * smallest_share)

@@ -466,6 +466,21 @@ test "a later station's latest trial shows a move, whichever weeks the fix's own
   expect first_finding(book).evidence.downstream.unchecked.is_empty()
 }
 
+test "a later station counts with its most burrs a week, though its highest rate is in other weeks" {
+  for (burrs, expected) in [(7, Verdict.held), (8, :moved_downstream)] {
+    var book = jig_book_beside([10, 10, 10], "paint", 0, [6, 6, 6])
+    tally(edit book, "paint", 8, weeks_of(3, burrs), units: 2000)
+    expect verdict(book) == expected
+  }
+}
+
+test "a move while the fix's own station is idle may be only possible" {
+  for (burrs, expected) in [(70, Verdict.possibly_moved), (90, :moved_downstream)] {
+    at_paint = weeks_of(3, 50) + weeks_of(3, burrs)
+    expect verdict(swinging_book_beside([40, 40, 40], "paint", 10, at_paint)) == expected
+  }
+}
+
 test "a good run doesn't hide a move to a station that only checks a sample" {
   var book = jig_book_beside(weeks_of(33, 10), "paint", 10, [])
   tally(edit book, "paint", 5, weeks_of(30, 1) + weeks_of(3, 4), units: 100)

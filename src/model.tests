@@ -270,7 +270,8 @@ pub fn Circle.expect_fair(self, agenda: Str) {
     // Weld is checked in the weeks that both counted, and in all of its own.
     has_gone = trial.baseline is :bad and results.has(:clean) and not results.has(:bad)
     has_arrived = @results(trial, :weld).last() == :bad
-      or (@working_weeks(:weld, trial.began + 1, 6).last() is some(week) and @level(:weld, week) is :bad)
+      or (@working_weeks(:weld, trial.began + 1, 6).last() is some(week)
+        and @level(:weld, week) is :bad)
     if has_gone and trial.was_clean_downstream and has_arrived {
       expect not item.offers(fix) and said.contains("rose further down the line")
     }

@@ -203,7 +203,8 @@ fn evidence_rows(evidence: Evidence, frozen: Baseline, left_out: [Name]) -> List
   }
 
   for rise in evidence.downstream.moved_to {
-    var text = "{rate_text(rise.change.after)}, up from {per_thousand(rise.change.before)}"
+    highest = rise.in_rate.change
+    var text = "{rate_text(highest.after)}, up from {per_thousand(highest.before)}"
     if frozen.later_swings.get(rise.station) is some(swing) {
       text += ", swing {swing.times_chance().to_fixed(1)}"
     }

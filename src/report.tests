@@ -105,6 +105,18 @@ test "a move says where to, and an unfinished trial says how far it has got" {
   expect text.contains("Trial      1,000 of 3,000 units, and 1 of 3 weeks\n")
 }
 
+test "a later station's row has its highest rate, from the weeks that both counted in a tie" {
+  for (burrs, row) in [
+    (59, "30.0 per 1,000 (90 in 3,000)"),
+    (60, "30.0 per 1,000 (90 in 3,000)"),
+    (61, "30.5 per 1,000 (183 in 6,000)"),
+  ] {
+    var book = jig_book_beside([10, 10, 10], "paint", 5, [30, 30, 30])
+    tally(edit book, "paint", 8, [burrs, burrs, burrs], units: 2000)
+    expect of_agenda(book).contains("At paint   {row}, up from 5.0\n")
+  }
+}
+
 test "a swing is shown where it was measured, even before any results" {
   var book = new_book()
   swinging_history(edit book, "press", 100, 14, [])
