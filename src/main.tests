@@ -466,6 +466,40 @@ test "a move is seen while the fix's own station is idle, and isn't hidden by th
   })
 }
 
+test "a move is still listed while a slower later station is a little high" with scenarios {
+  scenarios.run(main, autostart: false, () => {
+    output_of("init press weld -d burr")
+    tally_weeks(1, 4, "press 3000 burr=120")
+    tally_weeks(5, 5, "press 3000 burr=75")
+    tally_weeks(6, 14, "press 3000 burr=30")
+    tally_weeks(1, 4, "weld 1000 burr=10")
+    tally_weeks(5, 5, "weld 1000 burr=35")
+    tally_weeks(6, 11, "weld 1000 burr=60")
+    tally_weeks(12, 14, "weld 1000 burr=17")
+    output_of("start 2024-W05 press burr jig --units 9000")
+    expect output_of("agenda") == """
+      Agenda, with tallies up to 2024-W14
+
+      READY TO BECOME STANDARD
+        None.
+
+      RELAPSES
+        None.
+
+      DEFECTS THAT SEEM TO HAVE MOVED DOWNSTREAM
+      * jig: burr at press
+        jig began in 2024-W05, and is on trial.
+          Baseline   40.0 per 1,000 (480 in 12,000)
+          Since      10.0 per 1,000 (270 in 27,000), down 75%
+          Lately     10.0 per 1,000 (90 in 9,000), down 75%
+          Untouched  none with enough counts of this defect to compare with
+          At weld    45.7 per 1,000 (411 in 9,000), up from 10.0
+          Verdict    The defects fell here, but rose further down the line.
+
+      """
+  })
+}
+
 test "a standard that has faded is a relapse from its sixth week, and not its fifth"
     with scenarios {
   scenarios.run(main, autostart: false, () => {
