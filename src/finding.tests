@@ -481,6 +481,51 @@ test "a move while the fix's own station is idle may be only possible" {
   }
 }
 
+type FewHundreds = Int where 1 <= it <= 30
+
+// Three weeks at paint, and what weld did in them.
+data Spell { hundreds: FewHundreds, per_hundred: Arrivals, shift: Shift }
+type Spells = List<Spell> where 1 <= it.size <= 4
+
+test "more burrs at a later station never take its move off the agenda, or make it less sure" (
+  step: Arrivals,
+  spells: Spells,
+  trial_thousands: Tens,
+) {
+  var book = new_book()
+  tally(edit book, "weld", 0, weeks_of(5, 600) + [50], units: 5000)
+  swinging_history(edit book, "paint", 12, step, [])
+  start(edit book, "jig", units: 1000 * trial_thousands)
+  for at, spell in spells {
+    if spell.shift is :worked {
+      tally(edit book, "weld", 6 + 3 * at, [50, 50, 50], units: 5000)
+    }
+
+    tally(
+      edit book,
+      "paint",
+      6 + 3 * at,
+      weeks_of(3, spell.hundreds * spell.per_hundred),
+      100 * spell.hundreds,
+    )
+  }
+
+  // Each spell in turn goes from no burrs to 60 in 1,000.
+  for at, spell in spells {
+    var worse = copy book, was = Verdict.held
+    for per_thousand in 0..=60 by 2 {
+      burrs = spell.hundreds * per_thousand / 10
+      tally(edit worse, "paint", 6 + 3 * at, weeks_of(3, burrs), 100 * spell.hundreds)
+      now = verdict(worse)
+      if was is :moved_downstream | :possibly_moved {
+        expect now == was or now is :moved_downstream
+      }
+
+      was = now
+    }
+  }
+}
+
 test "a good run doesn't hide a move to a station that only checks a sample" {
   var book = jig_book_beside(weeks_of(33, 10), "paint", 10, [])
   tally(edit book, "paint", 5, weeks_of(30, 1) + weeks_of(3, 4), units: 100)
