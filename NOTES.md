@@ -17,6 +17,7 @@
 11. Once a fall is beyond the swing, swing never takes its relapse or move off the agenda, or lets that fix be adopted.
 12. Once a station is put back, the figures and verdicts are as if it had never been left out.
 13. Leaving a station out never changes another measure's figures or verdict.
+14. More defects at a later station, since a measure began, never take its move off the agenda.
 
 ## Other rules
 - Weeks run from Monday, and are numbered as in ISO 8601. One that hasn't begun in any time zone is refused.
@@ -48,7 +49,8 @@
 - Exactly half of a gain is enough for a relapse, and exactly a quarter of a fall for a move. Both are compared to 13 digits.
 - Only a rise in the same type of defect at a later station is a move.
 - A move shows every later station that clearly rose, even within its swing, and none of those is untouched. It's only possible unless the rises that are beyond their swings make a move by themselves.
-- In sizing a move, a change in defects a week is the change in rate, times that station's average units a week in the weeks behind its later rate. Weeks in which it made nothing, or didn't count the defect, are left out.
+- In each of a later station's two checks, its last few weeks (as many as the measure's "Lately") count if they're a clear rise. Its latest whole trial counts too, if that's up at all, and either it or all of the weeks together are a clear rise. In a tie, the `At` row prefers the weeks that both counted, and then the last few.
+- In sizing a move, a change in defects a week is the change in rate, times that station's average units a week in the weeks behind that rate. Weeks in which it made nothing, or didn't count the defect, are left out.
 - A relapse or a move is reported even during the trial, and until the latest weeks show that it's over. For a move those are the later station's own latest weeks, as many as make a whole trial there.
 - An item appears once. One that has both a relapse and a move shows both, and its verdict and section go by the first of relapse, move, possible relapse and possible move.
 - A standard overlaps a later measure, since it's still in place. So does one that was stopped, if the two shared even one week.

@@ -41,19 +41,19 @@ spec fn rises_in(
   overall = Change { before, after: rate_of(counted) }
   trial = Change { before, after: rate_of(trial_weeks) }
   lately = Change { before, after: rate_of(last_weeks) }
-  if not (overall.is_rise_beyond(swing)
-      or trial.is_rise_beyond(swing)
-      or lately.is_rise_beyond(swing)) {
-    return []
-  }
-
-  rise = if lately.is_rise_beyond(swing) {
-    Stretch { change: lately, weeks: last_weeks.size }
+  has_lasted =
+    (overall.is_rise_beyond(swing) or trial.is_rise_beyond(swing)) and increase(trial) > 0.0
+  of_late: [Stretch] = if lately.is_rise_beyond(swing) {
+    [Stretch { change: lately, weeks: last_weeks.size }]
   } else {
-    Stretch { change: trial, weeks: trial_weeks.size }
+    []
   }
 
-  if increase(rise.change) > 0.0 { [rise] } else { [] }
+  if has_lasted {
+    of_late + [Stretch { change: trial, weeks: trial_weeks.size }]
+  } else {
+    of_late
+  }
 }
 
 spec fn largest_of(station: Name, rises: [Stretch]) -> Rise? {
@@ -205,16 +205,20 @@ fn lasting_rises(
 ) -> List<Stretch> {
   claim result == rises_in(plan, before, counted, weeks, swing)
 
+  (last_weeks, trial_weeks) = (counted.last_items(weeks), latest_trial(plan, counted))
   overall = Change { before, after: Rate.over(counted) }
-  last_weeks = counted.last_items(weeks)
   lately = Change { before, after: Rate.over(last_weeks) }
-  taken = if lately.is_rise_beyond(swing) { last_weeks } else { latest_trial(plan, counted) }
-  change = Change { before, after: Rate.over(taken) }
-  if (overall.is_rise_beyond(swing) or change.is_rise_beyond(swing)) and change.rise() > 0.0 {
-    [Stretch { change, weeks: taken.size }]
-  } else {
-    []
+  trial = Change { before, after: Rate.over(trial_weeks) }
+  var rises = List<Stretch>()
+  if lately.is_rise_beyond(swing) {
+    rises.push(Stretch { change: lately, weeks: last_weeks.size })
   }
+
+  if (overall.is_rise_beyond(swing) or trial.is_rise_beyond(swing)) and trial.rise() > 0.0 {
+    rises.push(Stretch { change: trial, weeks: trial_weeks.size })
+  }
+
+  rises
 }
 
 // Rates alone would miss a move to a busier station, and counts alone one to a station that only

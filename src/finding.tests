@@ -481,6 +481,16 @@ test "a move while the fix's own station is idle may be only possible" {
   }
 }
 
+test "a slight rise at a sample doesn't hide more burrs a week over the later station's trial" {
+  var book = new_book()
+  history(edit book, "weld", 120, [10, 10, 10])
+  history(edit book, "paint", 0, [])
+  start(edit book, "jig", units: 3000)
+  tally(edit book, "paint", 5, [200], units: 20_000)
+  tally(edit book, "paint", 6, weeks_of(3, each(0, 5)), units: 300)
+  expect verdict(book) == :moved_downstream
+}
+
 type FewHundreds = Int where 1 <= it <= 30
 
 // Three weeks at paint, and what weld did in them.
