@@ -609,6 +609,68 @@ test "a measure that only ends one bad week can't be told apart, but a real fix 
   })
 }
 
+// Takes runs of weeks, as (first, last, tally). The measure begins at press in 2024-W05.
+fn with_uneven_line(name: Str, runs: [(Int, Int, Str)], scene: fn()) {
+  scenarios.run(main, autostart: false, () => {
+    output_of("init press weld -d burr")
+    for (first, last, rest) in runs { tally_weeks(first, last, rest) }
+    output_of("start 2024-W05 press burr {name} --units 3000")
+    scene()
+  })
+}
+
+fn expect_poster_matched() {
+  expect output_of("show poster").contains("not clearly more than at untouched stations.\n")
+  expect_refusal(
+    "adopt poster",
+    "poster can't be adopted. It's on the agenda under: Cannot be told apart from another change",
+  )
+}
+
+test "a fall of the whole plant isn't credited to a station that got busier with it"
+    with scenarios {
+  with_uneven_line(
+    "poster",
+    [
+      (1, 5, "press 1000 burr=40"),
+      (6, 8, "press 250 burr=10"),
+      (9, 11, "press 2000 burr=20"),
+      (1, 8, "weld 1000 burr=40"),
+      (9, 11, "weld 1000 burr=10"),
+    ],
+    expect_poster_matched,
+  )
+}
+
+test "a fall of the whole plant isn't credited to a station that was busiest in the baseline's worst weeks"
+    with scenarios {
+  with_uneven_line(
+    "poster",
+    [
+      (1, 2, "press 4000 burr=160"),
+      (3, 4, "press 500 burr=5"),
+      (5, 8, "press 4000 burr=40"),
+      (1, 2, "weld 1000 burr=40"),
+      (3, 8, "weld 4000 burr=40"),
+    ],
+    expect_poster_matched,
+  )
+}
+
+test "a fix beats a level station that made ten clean units in some weeks" with scenarios {
+  with_uneven_line(
+    "jig",
+    [
+      (1, 4, "press 1000 burr=40"),
+      (5, 5, "press 1000 burr=30"),
+      (6, 8, "press 1000 burr=20"),
+      (1, 6, "weld 1000 burr=40"),
+      (7, 8, "weld 10 burr=0"),
+    ],
+    () => { expect output_of("adopt jig") == "Now standard: jig.\n" },
+  )
+}
+
 // Up to 2024-W29, press had as many of each defect, and paint had only dents.
 const usual_at_press: List<Int> = [
   200, 10, 100, 120, 85, 110, 75, 105, 130, 95, 160, 115, 100, 70, 110, 125, 90, 52, 80, 120, 95,
