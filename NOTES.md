@@ -2,6 +2,7 @@
 
 ## Open questions
 - **Should a book with a hard link be changed anyway?** It isn't, since a save would split it in two, and tallies that were entered under one name would be missing from the other. But a backup that's made with hard links, as by `cp -l`, then blocks changes until circle.json is replaced by a copy of itself.
+- **Should even output change nothing, when the untouched stations count different weeks?** A busy one that missed the best weeks can water down a fall that the others matched every week. Rule 15 wins there, but only if each of them matched the fix in every week that it counted.
 
 ## Rules that must always hold
 1. A countermeasure's baseline counts never change once it starts.
@@ -18,6 +19,7 @@
 12. Once a station is put back, the figures and verdicts are as if it had never been left out.
 13. Leaving a station out never changes another measure's figures or verdict.
 14. More defects at a later station, since a measure began, never take its move off the agenda.
+15. No fix is offered for only matching the untouched stations, week by week.
 
 ## Other rules
 - Weeks run from Monday, and are numbered as in ISO 8601. One that hasn't begun in any time zone is refused.
@@ -40,6 +42,9 @@
 - A fix can be ready with no other station to compare with. The agenda says which comparisons it couldn't make.
 - Untouched stations only show a trend if they had 10 of the defect in the baseline, and 10 would be expected since. A rise there never earns a fix credit.
 - If untouched stations count only some of the weeks, and fell by a quarter in those, the fix has to be a quarter below them in those same weeks too.
+- Week by week, each untouched station's fall is worked out twice, with both stations' weeks weighted by the measure's station's output and then by its own, and the smaller is taken. In the first, a week in which it would expect less than one defect gets its average rate, for the baseline or since.
+- Untouched stations that all matched a fall in every week that they counted are taken to have fallen just as far in those weeks, however little they made. A match is that no week since was better, next to theirs, than any week of the baseline.
+- The `Untouched` row gives the fall week by week too, but only if that's what holds the fix back.
 - `exclude` and `include` refuse, in this order, an unknown measure, an unknown station, a stopped or canceled measure, and the measure's own station. Repeating either prints the usual line and changes nothing.
 - A station stays out of a measure's comparison, for all its weeks, until `include` puts it back. A book that was saved before `exclude` existed has none left out.
 - `include` doesn't undo an adoption that was made while the station was out, since that was the meeting's decision.

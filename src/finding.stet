@@ -64,8 +64,8 @@ fn decide(measure: Measure, evidence: Evidence) -> Verdict {
 
   if not evidence.overall.is_fall_beyond(swing) { return :within_swing }
   if evidence.trend is some(trend)
-      and trend.factor < 1.0
-      and (trend.was_only_matched() or not evidence.overall.beats(trend.factor, swing)) {
+      and (trend.explains(trend.factor, evidence.overall, swing)
+        or trend.explains(trend.weekly_factor, evidence.overall, swing)) {
     return :fell_elsewhere_too
   }
 
@@ -79,7 +79,7 @@ fn decide(measure: Measure, evidence: Evidence) -> Verdict {
 fn only_ends_bad_week(baseline: [Reading], since: Rate) -> Bool {
   claim result == rests_on_one_week(baseline, since)
 
-  at = baseline.find_max_by(week => F64(week.defects) / F64(week.units)) else return false
+  at = baseline.find_max_by(week => week.per_unit()) else return false
   worst = Rate.over([baseline[at]])
   others = Rate.over(baseline).minus(worst)
   Change { before: others, after: worst }.is_clear_rise()
@@ -112,10 +112,12 @@ pub spec fn supports(evidence: Evidence, book: Book, measure: Measure) -> Bool {
 
 spec fn beats_any_trend(evidence: Evidence, swing: Swing?) -> Bool {
   trend = evidence.trend else return true
-  not (trend.factor < 1.0)
-    or (evidence.overall.has_units()
-      and evidence.overall.beats(trend.factor, swing)
-      and not trend.was_only_matched())
+  every factor in [trend.factor, trend.weekly_factor] {
+    not (factor < 1.0)
+      or (evidence.overall.has_units()
+        and evidence.overall.beats(factor, swing)
+        and not trend.was_only_matched(factor))
+  }
 }
 
 // The baseline's worst week is a clear rise over its others, and `since` is no clear fall from

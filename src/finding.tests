@@ -743,6 +743,34 @@ test "in a noisy factory, what didn't happen is reported at most 1 time in 20" {
   expect times_in_200(:moved_downstream, 20, weeks_of(6, 7), 20) <= 10
 }
 
+// Weld goes from 40 burrs in 1,000 units to 10 in week 8, and gets three times as busy. Returns how
+// many of 200 had the verdict, if press then went to this rate.
+fn uneven_times_in_200(wanted: Verdict, at_press: Count) -> Int {
+  var rng = random.new(1), times = 0
+  for _ in 0..200 {
+    var book = new_book()
+    for (first, weeks, mean, units) in [(0, 5, 40, 1000), (5, 3, 20, 500), (8, 3, 15, 1500)] {
+      tally(edit book, "weld", first, List.filled_by(weeks, _ => draw(edit rng, mean)), units)
+    }
+
+    tally(
+      edit book,
+      "press",
+      0,
+      (weeks_of(8, 40) + weeks_of(3, at_press)).map(mean => draw(edit rng, mean)),
+    )
+    start(edit book, "jig")
+    if verdict(book) == wanted { times += 1 }
+  }
+
+  times
+}
+
+test "in a noisy factory with uneven output, a fix is told from a fall of the whole plant" {
+  expect uneven_times_in_200(:held, 40) >= 180
+  expect uneven_times_in_200(:held, 10) <= 15
+}
+
 // The ticket's factory: 100 burrs a week, varying by 20%. Returns how many of 200 had the verdict
 // in any week, once these averages followed.
 fn swinging_times_in_200(wanted: Verdict, later: [Count]) -> Int {

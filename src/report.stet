@@ -2,9 +2,8 @@
 import unicode
 import ./agenda { Item, Section }
 import ./book { Book }
-import ./evidence { Evidence }
 import ./finding { Finding, Verdict }
-import ./measure { Baseline, Measure }
+import ./measure { Measure }
 import ./name { Name }
 import ./rate { Change, Rate }
 import ./swing { Swing }
@@ -160,7 +159,7 @@ fn finding_rows(book: Book, finding: Finding) -> List<List<Text>> {
   var rows = if finding.verdict is :no_baseline {
     List<List<Text>>()
   } else {
-    evidence_rows(evidence, finding.measure.baseline, book.in_line_order(finding.measure.left_out))
+    evidence_rows(finding, book.in_line_order(finding.measure.left_out))
   }
 
   made = evidence.overall.after.units
@@ -173,7 +172,8 @@ fn finding_rows(book: Book, finding: Finding) -> List<List<Text>> {
   rows
 }
 
-fn evidence_rows(evidence: Evidence, frozen: Baseline, left_out: [Name]) -> List<List<Text>> {
+fn evidence_rows(finding: Finding, left_out: [Name]) -> List<List<Text>> {
+  (evidence, frozen) = (finding.evidence, finding.measure.baseline)
   var rows: List<List<Text>> = [["Baseline", rate_text(evidence.overall.before)]]
   if frozen.swing is some(swing) { rows.push(["Swing", swing_text(swing)]) }
   if evidence.results.is_empty() { return rows }
@@ -191,7 +191,7 @@ fn evidence_rows(evidence: Evidence, frozen: Baseline, left_out: [Name]) -> List
   }
 
   untouched = if evidence.trend is some(trend) {
-    trend_text(trend, evidence.overall)
+    trend_text(trend, evidence.overall) + weekly_text(trend, finding)
   } else {
     "none with enough counts of this defect to compare with"
   }
@@ -231,6 +231,16 @@ fn trend_text(trend: Trend, overall: Change) -> Text {
   here = factor_text(trend.own_factor else return there)
   if here == factor_text(overall.after.per_unit() / overall.before.per_unit()) { return there }
   "{there}, and {here} here in the same weeks"
+}
+
+// Only for a verdict that the averages alone wouldn't account for.
+fn weekly_text(trend: Trend, finding: Finding) -> Text {
+  (fall, swing) = (finding.evidence.overall, finding.measure.baseline.swing)
+  if finding.verdict is not :fell_elsewhere_too or trend.explains(trend.factor, fall, swing) {
+    return ""
+  }
+
+  ", but {factor_text(trend.weekly_factor)} there week by week"
 }
 
 fn indented_table(rows: [List<Text>]) -> Text {

@@ -1,3 +1,4 @@
+import ./evidence { Evidence }
 import ./helpers {
   history, jig_book, jig_book_beside, named, new_book, start, stop, swinging_history, tally,
 }
@@ -53,6 +54,20 @@ test "a fix can beat a trend of fewer weeks, and is shown beside it for those we
   text = of_agenda(jig_book_beside([8, 8, 2, 2], "press", 40, [20, 20]))
   expect text.contains("down 50% at press, and down 80% here in the same weeks\n")
   expect text.contains("To decide: adopt jig?")
+}
+
+test "the untouched stations' fall week by week is only shown if it decides the verdict" {
+  for (at_press, row) in [
+    (40, "unchanged at press"),
+    (25, "down 19% at press"),
+    (10, "down 38% at press, but down 67% there week by week"),
+    (0, "down 50% at press, but down 73% there week by week"),
+  ] {
+    var book = jig_book_beside([], "press", 40, [40, 40, 40] + List.filled(3, at_press))
+    tally(edit book, "weld", 5, [10, 10, 10], units: 250)
+    tally(edit book, "weld", 8, [20, 20, 20], units: 2000)
+    expect of_agenda(book).contains("Untouched   {row}\n")
+  }
 }
 
 test "a fall that follows a harmful measure names it" {

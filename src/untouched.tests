@@ -1,5 +1,5 @@
 import ./finding { Finding, Verdict }
-import ./helpers { named, new_book, start, tally }
+import ./helpers { history, named, new_book, start, tally }
 import ./station { Count }
 
 fn verdict(book: Book) -> Verdict { Finding.of(book, book.measures[0]).verdict }
@@ -97,4 +97,31 @@ test "a fix beats a level station that made very little in some weeks" (
 
   start(edit book, "jig")
   expect verdict(book) == :held
+}
+
+test "a fall that was matched every week doesn't hold because a busy station missed its best" {
+  var book = new_book()
+  for station in ["press", "weld"] { history(edit book, station, 40, [40, 40, 10, 10, 10, 10]) }
+  tally(edit book, "paint", 0, List.filled(7, 2000), units: 50_000)
+  start(edit book, "jig")
+  expect verdict(book) == :fell_elsewhere_too
+}
+
+type AnyBurrs = Int where 0 <= it <= 100
+type EvenWeeks = List<[AnyBurrs; 3]> where 5 <= it.size <= 12
+
+test "with even output, going week by week changes nothing" (
+  weeks: EvenWeeks,
+  outputs: [Output; 3],
+) {
+  var book = new_book()
+  for at, week in weeks {
+    for k, station in ["press", "weld", "paint"] {
+      tally(edit book, station, week_at(at, 4), [week[k]], 100 * outputs[k].hundreds)
+    }
+  }
+
+  start(edit book, "jig")
+  trend = Finding.of(book, book.measures[0]).evidence.trend else return
+  expect trend.weekly_factor == trend.factor
 }
