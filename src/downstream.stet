@@ -21,6 +21,8 @@ pub data Downstream {
   unchecked: List<Name>,  // Later stations that lack the counts to tell.
 }
 
+spec fn later_rate(change: Change) -> F64 { F64(change.after.defects) / F64(change.after.units) }
+
 spec fn increase(change: Change) -> F64 {
   (was, now) = (change.before, change.after)
   F64(now.defects) / F64(now.units) - F64(was.defects) / F64(was.units)
@@ -56,15 +58,6 @@ spec fn rises_in(
   }
 }
 
-spec fn largest_of(station: Name, rises: [Stretch]) -> Rise? {
-  in_rate = try rises.max_by(rise => F64(rise.change.after.defects) / F64(rise.change.after.units))
-  Rise {
-    station,
-    in_rate,
-    a_week: try rises.max_by(rise => weekly_increase(rise.change, rise.weeks)),
-  }
-}
-
 // From a station's frozen baseline to its tallies for the weeks of the results, and to all of its
 // own since the measure began.
 spec fn rise_at(
@@ -78,7 +71,7 @@ spec fn rise_at(
   shared = station.tallied_beside(plan.defect, results)
   counted = station.readings_after(plan.defect, plan.started)
   if before.units == 0 or counted.size == 0 { return none }
-  largest_of(
+  largest(
     station.name,
     rises_in(plan, before, shared, latest.size, swing)
       + rises_in(plan, before, counted, latest.size, swing),
@@ -180,18 +173,34 @@ fn largest_rise(
   weeks: Size,
   swing: Swing?,
 ) -> Rise? {
-  claim result == largest_of(
+  claim result == largest(
     station,
     rises_in(plan, before, shared, weeks, swing) + rises_in(plan, before, counted, weeks, swing),
   )
 
-  rises = lasting_rises(plan, before, shared, weeks, swing)
-    + lasting_rises(plan, before, counted, weeks, swing)
-  Rise {
+  largest(
     station,
-    in_rate: try rises.max_by(rise => rise.change.after.per_unit()),
-    a_week: try rises.max_by(rise => rise.change.weekly_rise(rise.weeks)),
+    lasting_rises(plan, before, shared, weeks, swing)
+      + lasting_rises(plan, before, counted, weeks, swing),
+  )
+}
+
+fn largest(station: Name, rises: [Stretch]) -> Rise? {
+  claim (result is none) == rises.is_empty()
+  claim if result is some(found) {
+    found.station == station and rises.has(found.in_rate) and rises.has(found.a_week)
   }
+
+  claim if result is some(found) {
+    every rise in rises {
+      not (later_rate(rise.change) > later_rate(found.in_rate.change))
+        and not (weekly_increase(rise.change, rise.weeks)
+          > weekly_increase(found.a_week.change, found.a_week.weeks))
+    }
+  }
+
+  in_rate = try rises.max_by(rise => rise.change.after.per_unit())
+  Rise { station, in_rate, a_week: try rises.max_by(rise => rise.change.weekly_rise(rise.weeks)) }
 }
 
 // This goes by the latest of these weeks. A few of them can show a rise, but it takes a whole trial
