@@ -1,5 +1,7 @@
 # Reviews
 
+Of the bugs below, 1, 5, 6 and 8 have been fixed, and there's now a rule for one bad week. Bugs 2, 3, 4, 7 and 9 were left as they were, though that rule also holds back bug 3's example.
+
 ## 2027-01-08, after `exclude` and `include`
 
 Read all of the program, and ran the built one on README.md's demo and on each of its limits. Also tried:
