@@ -125,3 +125,13 @@ test "with even output, going week by week changes nothing" (
   trend = Finding.of(book, book.measures[0]).evidence.trend else return
   expect trend.weekly_factor == trend.factor
 }
+
+test "rounding doesn't make a fall of a level station, which would hold back a fall of a quarter" {
+  for level in 1..=200 {
+    var book = new_book()
+    tally(edit book, "weld", 0, [400, 400, 400, 400, 400, 300, 300, 300], units: 10_000)
+    tally(edit book, "press", 0, List.filled(8, level))
+    start(edit book, "jig")
+    expect verdict(book) == :held
+  }
+}
