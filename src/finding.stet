@@ -2,7 +2,7 @@
 import ./book { Book }
 import ./evidence { Evidence }
 import ./measure { Measure, Plan, is_whole_trial }
-import ./rate { Change, Rate, rate_of }
+import ./rate { Change, Rate, rate_of, reaches }
 import ./station { Reading }
 import ./swing { Swing }
 import ./week { Week }
@@ -113,7 +113,7 @@ pub spec fn supports(evidence: Evidence, book: Book, measure: Measure) -> Bool {
 spec fn beats_any_trend(evidence: Evidence, swing: Swing?) -> Bool {
   trend = evidence.trend else return true
   every factor in [trend.factor, trend.weekly_factor] {
-    not (factor < 1.0)
+    reaches(factor, 1.0)
       or (evidence.overall.has_units()
         and evidence.overall.beats(factor, swing)
         and not trend.was_only_matched(factor))

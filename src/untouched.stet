@@ -27,7 +27,7 @@ pub fn Trend.was_only_matched(self, factor: F64) -> Bool {
 
 // Whether one of its factors leaves too little of the fall for the measure.
 pub fn Trend.explains(self, factor: F64, fall: Change, swing: Swing?) -> Bool {
-  factor < 1.0 and (@was_only_matched(factor) or not fall.beats(factor, swing))
+  not reaches(factor, 1.0) and (@was_only_matched(factor) or not fall.beats(factor, swing))
 }
 
 // If they all matched the measure's station in every week that they counted, they fell as far as it
