@@ -108,6 +108,7 @@ pub spec fn supports(evidence: Evidence, book: Book, measure: Measure) -> Bool {
     and is_whole_trial(measure.plan, evidence.results)
     and is_sound(evidence)
     and evidence.overall.is_fall_beyond(measure.baseline.swing)
+    and not rests_on_one_week(measure.baseline.own, evidence.overall.after)
 }
 
 spec fn beats_any_trend(evidence: Evidence, swing: Swing?) -> Bool {
@@ -158,8 +159,7 @@ pub fn Finding.of(book: Book, measure: Measure) -> Finding {
       == (measure.status is :on_trial | :standard
         and supports(result.evidence, book, measure)
         and beats_any_trend(result.evidence, measure.baseline.swing)
-        and result.evidence.setback is none
-        and not rests_on_one_week(measure.baseline.own, result.evidence.overall.after))
+        and result.evidence.setback is none)
   }
 
   evidence = Evidence.gather(book, measure)
