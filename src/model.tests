@@ -221,7 +221,7 @@ pub fn Circle.expect_shared_credit(self, adopted: Fix, announcement: Str) {
   }
 }
 
-// Holds the printed agenda to the first five rules, and to the stations that were left out.
+// Holds the printed agenda to NOTES.md's rules 1 to 4, and to the stations that were left out.
 pub fn Circle.expect_fair(self, agenda: Str) {
   for fix, trial in @trials {
     item = Item.with_fix(agenda, fix)
