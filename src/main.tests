@@ -609,6 +609,171 @@ test "a measure that only ends one bad week can't be told apart, but a real fix 
   })
 }
 
+test "a fix is started, entered and shown, though other stations lack some counts" with scenarios {
+  scenarios.run(main, autostart: false, () => {
+    output_of("init press weld paint -d burr")
+    for station in ["press", "weld"] { tally_weeks(1, 4, "{station} 1000 burr=40") }
+    expect output_of("start 2024-W05 press burr jig --units 3000") == """
+      Started jig. Its baseline is frozen at 160 burr in 4,000 units, over 4 weeks.
+      Its swing is unmeasured.
+      In 3,000 units, a fall of 27% or more would be clear.
+      It won't be compared with paint, which has no counts for those weeks.
+
+      """
+    write_file(
+      "later.csv",
+      """
+        Week;Station;Units;Burr
+        2024-W06;press;1000;8
+        2024-W07;press;1000;8
+        2024-W08;press;1000;4
+        2024-02-28;Press;1000;4
+        2024-W06;weld;1000;20
+        2024-W07;weld;1000;20
+        2024-W08;weld;1000;n/a
+        2024-W09;paint;1000;
+
+        """,
+    )
+    expect output_of("enter later.csv") == "Entered 8 tallies.\n"
+    expect output_of("show jig") == """
+      READY TO BECOME STANDARD
+      * jig: burr at press
+        jig began in 2024-W05, and is on trial.
+          Baseline    40.0 per 1,000 (160 in 4,000)
+          Since       6.0 per 1,000 (24 in 4,000), down 85%
+          Lately      5.3 per 1,000 (16 in 3,000), down 87%
+          Untouched   down 50% at weld, and down 80% here in the same weeks
+          Downstream  no counts to check at paint
+          Verdict     The defects clearly fell, and have stayed down.
+        To decide: adopt jig?
+
+        jig, week by week
+          2024-W01  frozen  40.0 per 1,000 (40 in 1,000)  ########################
+          2024-W02  frozen  40.0 per 1,000 (40 in 1,000)  ########################
+          2024-W03  frozen  40.0 per 1,000 (40 in 1,000)  ########################
+          2024-W04  frozen  40.0 per 1,000 (40 in 1,000)  ########################
+          2024-W06  after   8.0 per 1,000 (8 in 1,000)    #####
+          2024-W07  after   8.0 per 1,000 (8 in 1,000)    #####
+          2024-W08  after   4.0 per 1,000 (4 in 1,000)    ###
+          2024-W09  after   4.0 per 1,000 (4 in 1,000)    ###
+
+      """
+  })
+}
+
+test "the agenda says if untouched stations only account for a fall week by week" with scenarios {
+  scenarios.run(main, autostart: false, () => {
+    output_of("init press weld -d burr")
+    tally_weeks(1, 5, "press 1000 burr=40")
+    tally_weeks(6, 8, "press 250 burr=10")
+    tally_weeks(9, 11, "press 2000 burr=16")
+    tally_weeks(1, 8, "weld 1000 burr=40")
+    tally_weeks(9, 11, "weld 1000 burr=8")
+    output_of("start 2024-W05 press burr poster --units 3000")
+    expect output_of("agenda") == """
+      Agenda, with tallies up to 2024-W11
+
+      READY TO BECOME STANDARD
+        None.
+
+      RELAPSES
+        None.
+
+      DEFECTS THAT SEEM TO HAVE MOVED DOWNSTREAM
+        None.
+
+      CANNOT BE TOLD APART FROM ANOTHER CHANGE
+      * poster: burr at press
+        poster began in 2024-W05, and is on trial.
+          Baseline   40.0 per 1,000 (160 in 4,000)
+          Since      11.6 per 1,000 (78 in 6,750), down 71%
+          Lately     8.0 per 1,000 (48 in 6,000), down 80%
+          Untouched  down 40% at weld, but down 71% there week by week
+          Verdict    The defects fell, but not clearly more than at untouched stations.
+
+      """
+  })
+}
+
+test "the agenda names a harmful measure whose end may explain a fall" with scenarios {
+  scenarios.run(main, autostart: false, () => {
+    output_of("init press -d burr")
+    tally_weeks(1, 4, "press 1000 burr=40")
+    tally_weeks(5, 5, "press 1000 burr=60")
+    tally_weeks(6, 9, "press 1000 burr=80")
+    tally_weeks(10, 13, "press 1000 burr=40")
+    output_of("start 2024-W05 press burr oil --units 3000")
+    output_of("stop 2024-W09 oil")
+    output_of("start 2024-W10 press burr poster --units 3000")
+    expect output_of("agenda") == """
+      Agenda, with tallies up to 2024-W13
+
+      READY TO BECOME STANDARD
+        None.
+
+      RELAPSES
+        None.
+
+      DEFECTS THAT SEEM TO HAVE MOVED DOWNSTREAM
+        None.
+
+      CANNOT BE TOLD APART FROM ANOTHER CHANGE
+      * poster: burr at press
+        poster began in 2024-W10, and is on trial.
+          Baseline   80.0 per 1,000 (320 in 4,000)
+          Swing      1.0 times chance, over 9 weeks
+          Since      40.0 per 1,000 (120 in 3,000), down 50%
+          Untouched  none with enough counts of this defect to compare with
+          Earlier    40.0 per 1,000 (160 in 4,000), before oil began
+          Verdict    The defects fell, but perhaps only because another measure stopped.
+
+      NO LONGER IN PLACE
+      * oil: burr at press
+        oil began in 2024-W05, and stopped after 2024-W09.
+
+      """
+  })
+}
+
+test "a fix waits for a whole trial without a stopped measure, and then shares the credit"
+    with scenarios {
+  scenarios.run(main, autostart: false, () => {
+    output_of("init press -d burr")
+    tally_weeks(1, 5, "press 1000 burr=40")
+    tally_weeks(6, 8, "press 1000 burr=10")
+    for name in ["jig", "training"] { output_of("start 2024-W05 press burr {name} --units 3000") }
+    output_of("stop 2024-W06 training")
+    expect output_of("agenda") == """
+      Agenda, with tallies up to 2024-W08
+
+      READY TO BECOME STANDARD
+        None.
+
+      RELAPSES
+        None.
+
+      DEFECTS THAT SEEM TO HAVE MOVED DOWNSTREAM
+        None.
+
+      CANNOT BE TOLD APART FROM ANOTHER CHANGE
+      * jig + training: burr at press
+        These overlap and cannot be told apart, so none of them gets sole credit.
+        jig began in 2024-W05, and is on trial.
+          Baseline   40.0 per 1,000 (160 in 4,000)
+          Since      10.0 per 1,000 (30 in 3,000), down 75%
+          Untouched  none with enough counts of this defect to compare with
+          Verdict    The defects clearly fell, and have stayed down.
+        training began in 2024-W05, and stopped after 2024-W06.
+        Still needed: a whole trial of jig without training.
+
+      """
+    expect output_of("tally 2024-W09 press 1000 burr=10") == "Entered 2024-W09 at press.\n"
+    expect output_of("adopt jig")
+      == "Now standard: jig.\nThe credit is shared by jig + training, which overlap.\n"
+  })
+}
+
 // Takes runs of weeks, as (first, last, tally). The measure begins at press in 2024-W05.
 fn with_uneven_line(name: Str, runs: [(Int, Int, Str)], scene: fn()) {
   scenarios.run(main, autostart: false, () => {

@@ -135,3 +135,19 @@ test "rounding doesn't make a fall of a level station, which would hold back a f
     expect verdict(book) == :held
   }
 }
+
+// This is a known fault. With 154 burrs in all, weld is exactly a quarter below their trend.
+test "rounding can hold back a fix that's exactly a quarter below the untouched stations" {
+  for (last_week, expected) in [(52, Verdict.fell_elsewhere_too), (51, :held)] {
+    var book = new_book()
+    for (station, usual) in [("press", 18), ("weld", 48), ("paint", 54)] {
+      history(edit book, station, usual, [])
+    }
+
+    tally(edit book, "press", 5, [25, 26, 26], units: 2000)
+    tally(edit book, "weld", 5, [51, 51, last_week], units: 2000)
+    tally(edit book, "paint", 5, [77, 77, 77], units: 2000)
+    start(edit book, "jig")
+    expect verdict(book) == expected
+  }
+}
