@@ -56,7 +56,7 @@ fn section_for(findings: [Finding]) -> Section {
   }
 
   if findings.size > 1
-      or findings[0].verdict is :fell_elsewhere_too | :follows_setback | :follows_bad_week {
+      or findings[0].verdict is :fell_elsewhere_too(_) | :follows_setback | :follows_bad_week {
     return :confounded
   }
 

@@ -5,6 +5,7 @@ import ./measure { Measure, Plan, is_whole_trial }
 import ./rate { Change, Rate, rate_of, reaches }
 import ./station { Reading }
 import ./swing { Swing }
+import ./untouched { Basis, lacks_lead }
 import ./week { Week }
 
 pub type Verdict =
@@ -18,7 +19,7 @@ pub type Verdict =
   | worse
   | no_clear_fall
   | within_swing
-  | fell_elsewhere_too
+  | fell_elsewhere_too(Basis)
   | follows_setback
   | follows_bad_week
   | held
@@ -63,10 +64,8 @@ fn decide(measure: Measure, evidence: Evidence) -> Verdict {
   }
 
   if not evidence.overall.is_fall_beyond(swing) { return :within_swing }
-  if evidence.trend is some(trend)
-      and (trend.explains(trend.factor, evidence.overall, swing)
-        or trend.explains(trend.weekly_factor, evidence.overall, swing)) {
-    return :fell_elsewhere_too
+  if evidence.trend is some(trend) and trend.explanation(evidence.overall, swing) is some(basis) {
+    return :fell_elsewhere_too(basis)
   }
 
   if evidence.setback is not none { return :follows_setback }
@@ -113,11 +112,11 @@ pub spec fn supports(evidence: Evidence, book: Book, measure: Measure) -> Bool {
 
 spec fn beats_any_trend(evidence: Evidence, swing: Swing?) -> Bool {
   trend = evidence.trend else return true
-  every factor in [trend.factor, trend.weekly_factor] {
+  every factor in [trend.average_factor, trend.weekly_factor] {
     reaches(factor, 1.0)
       or (evidence.overall.has_units()
         and evidence.overall.beats(factor, swing)
-        and not trend.was_only_matched(factor))
+        and not lacks_lead(trend.own_factor, factor))
   }
 }
 

@@ -173,7 +173,7 @@ test "a bad week is only the verdict if the fix would otherwise have held" {
   start(edit book, "jig")
   for (station, burrs, expected) in [
     ("weld", 20, Verdict.follows_bad_week),
-    ("press", 20, :fell_elsewhere_too),
+    ("press", 20, :fell_elsewhere_too(:on_average)),
     ("paint", 80, :moved_downstream),
   ] {
     tally(edit book, station, 5, weeks_of(3, burrs))
@@ -219,7 +219,7 @@ fn beside_press(usual: Count, later: Count) -> Book {
 }
 
 test "a fall has to beat that of the untouched stations" {
-  expect verdict(beside_press(40, each(0, 10, 13))) == :fell_elsewhere_too
+  expect verdict(beside_press(40, each(0, 10, 13))) == :fell_elsewhere_too(:on_average)
   expect verdict(beside_press(40, each(25, 40, 90))) == :held
 }
 
@@ -235,8 +235,8 @@ test "a station is untouched until it has a measure on the same defect" {
   for (week, defect, expected) in [
     (2, "burr", Verdict.held),
     (5, "burr", :held),
-    (6, "burr", :fell_elsewhere_too),
-    (2, "dent", :fell_elsewhere_too),
+    (6, "burr", :fell_elsewhere_too(:on_average)),
+    (2, "dent", :fell_elsewhere_too(:on_average)),
   ] {
     var book = beside_press(40, 10)
     start(edit book, "die", week, "press", defect)
@@ -250,15 +250,15 @@ test "a station is untouched again if its measure stopped before the baseline" {
   stop(edit book, "die", 0)
   expect verdict(book) == :held
   stop(edit book, "die", -1)
-  expect verdict(book) == :fell_elsewhere_too
+  expect verdict(book) == :fell_elsewhere_too(:on_average)
 }
 
 test "a fall that an untouched station matched isn't credited once that station is touched" {
   everywhere = weeks_of(2, 40) + weeks_of(6, 10)
   var book = jig_book_beside(everywhere, "press", 40, everywhere)
-  expect verdict(book) == :fell_elsewhere_too
+  expect verdict(book) == :fell_elsewhere_too(:on_average)
   start(edit book, "sign", 9, "press")
-  expect verdict(book) == :fell_elsewhere_too
+  expect verdict(book) == :fell_elsewhere_too(:on_average)
 }
 
 type Tens = Int where 1 <= it <= 9
@@ -298,7 +298,7 @@ test "work that shifts to a cleaner station isn't a trend" {
   history(edit book, "paint", 1, [])
   start(edit book, "jig")
   tally(edit book, "paint", 5, [50, 50, 50], units: 50_000)
-  expect first_finding(book).evidence.trend?.factor == 1.0
+  expect first_finding(book).evidence.trend?.average_factor == 1.0
 }
 
 test "a rise at a later station is a move, and one at an earlier station isn't" {
@@ -550,9 +550,9 @@ test "a station that the defects moved to isn't untouched" {
 test "a fix is judged against the stations that aren't left out, for better or worse" {
   // Paint echoes the jig's fall, from 40 burrs a week to 10.
   for (usual, later, out, with_both, expected) in [
-    (5, 5, "paint", Verdict.fell_elsewhere_too, Verdict.held),
-    (40, 10, "paint", :fell_elsewhere_too, :fell_elsewhere_too),
-    (90, 90, "press", :held, :fell_elsewhere_too),
+    (5, 5, "paint", Verdict.fell_elsewhere_too(:on_average), Verdict.held),
+    (40, 10, "paint", :fell_elsewhere_too(:on_average), :fell_elsewhere_too(:on_average)),
+    (90, 90, "press", :held, :fell_elsewhere_too(:on_average)),
   ] {
     var book = new_book()
     history(edit book, "press", usual, weeks_of(3, later))
@@ -598,7 +598,7 @@ test "a rise within the swing is neither worse nor a fall" {
 test "a fix has to beat the untouched stations by more than its own swing" {
   step = each(0, 40)
   expect verdict(swinging_book_beside([50, 50, 50], "press", step, [40, 40, 40]))
-    == :fell_elsewhere_too
+    == :fell_elsewhere_too(:on_average)
   expect verdict(swinging_book_beside([40, 40, 40], "press", step, [40, 40, 40])) == :held
 }
 

@@ -11,6 +11,9 @@ pub type Total = Int where 0 <= it <= max_total
 // since the circle looks again every week.
 const clear_score = 2.33
 
+// What a fall of a quarter multiplies a rate by.
+pub const quarter_fall_factor = 0.75
+
 // The score that a change needs to be beyond a station's swing. One that's unmeasured acts as 1.0.
 fn score_beyond(swing: Swing?) -> F64 {
   if swing is some(measured) { clear_score * measured.times_chance() } else { clear_score }
@@ -117,7 +120,8 @@ pub fn Change.is_fall_beyond(self, swing: Swing?) -> Bool {
 
 // Whether it's still such a fall from where `trend` alone would have taken the rate.
 pub fn Change.beats(self, trend: F64, swing: Swing?) -> Bool {
-  @score(trend) <= -score_beyond(swing) and @after.per_unit() <= 0.75 * trend * @before.per_unit()
+  @score(trend) <= -score_beyond(swing)
+    and @after.per_unit() <= quarter_fall_factor * trend * @before.per_unit()
 }
 
 pub fn Change.is_clear_rise(self) -> Bool {

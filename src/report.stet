@@ -138,20 +138,20 @@ fn status_text(measure: Measure) -> Text {
 
 // These speak of the defects and never of the measure, which may not be the only one at work.
 table sentence(verdict: Verdict) -> Str {
-  :not_in_place       => "It's no longer judged."
-  :no_baseline        => "There's no baseline to compare with."
-  :relapsed           => "The defects fell, but at least half of that gain has been lost."
-  :moved_downstream   => "The defects fell here, but rose further down the line."
-  :possibly_relapsed  => "The defects may have come back, or it may be ordinary swing."
-  :possibly_moved     => "The defects may have moved, or it may be ordinary swing."
-  :too_early          => "It's too early to say."
-  :worse              => "The defects have clearly risen."
-  :no_clear_fall      => "There's no clear, lasting fall of a quarter or more."
-  :within_swing       => "The defects fell, but not beyond the ordinary swing."
-  :fell_elsewhere_too => "The defects fell, but not clearly more than at untouched stations."
-  :follows_setback    => "The defects fell, but perhaps only because another measure stopped."
-  :follows_bad_week   => "The defects fell, but perhaps only because the baseline had one bad week."
-  :held               => "The defects clearly fell, and have stayed down."
+  :not_in_place          => "It's no longer judged."
+  :no_baseline           => "There's no baseline to compare with."
+  :relapsed              => "The defects fell, but at least half of that gain has been lost."
+  :moved_downstream      => "The defects fell here, but rose further down the line."
+  :possibly_relapsed     => "The defects may have come back, or it may be ordinary swing."
+  :possibly_moved        => "The defects may have moved, or it may be ordinary swing."
+  :too_early             => "It's too early to say."
+  :worse                 => "The defects have clearly risen."
+  :no_clear_fall         => "There's no clear, lasting fall of a quarter or more."
+  :within_swing          => "The defects fell, but not beyond the ordinary swing."
+  :fell_elsewhere_too(_) => "The defects fell, but not clearly more than at untouched stations."
+  :follows_setback       => "The defects fell, but perhaps only because another measure stopped."
+  :follows_bad_week      => "The defects fell, but perhaps only because the baseline had one bad week."
+  :held                  => "The defects clearly fell, and have stayed down."
 }
 
 fn finding_rows(book: Book, finding: Finding) -> List<List<Text>> {
@@ -191,7 +191,7 @@ fn evidence_rows(finding: Finding, left_out: [Name]) -> List<List<Text>> {
   }
 
   untouched = if evidence.trend is some(trend) {
-    trend_text(trend, evidence.overall) + weekly_text(trend, finding)
+    trend_text(trend, finding)
   } else {
     "none with enough counts of this defect to compare with"
   }
@@ -226,21 +226,20 @@ fn swing_text(swing: Swing) -> Text {
   "{swing.times_chance().to_fixed(1)} times chance, over {swing.weeks} weeks"
 }
 
-fn trend_text(trend: Trend, overall: Change) -> Text {
-  there = "{factor_text(trend.factor)} at {Name.join(trend.stations, ", ")}"
-  here = factor_text(trend.own_factor else return there)
-  if here == factor_text(overall.after.per_unit() / overall.before.per_unit()) { return there }
-  "{there}, and {here} here in the same weeks"
-}
-
-// Only for a verdict that the averages alone wouldn't account for.
-fn weekly_text(trend: Trend, finding: Finding) -> Text {
-  (fall, swing) = (finding.evidence.overall, finding.measure.baseline.swing)
-  if finding.verdict is not :fell_elsewhere_too or trend.explains(trend.factor, fall, swing) {
-    return ""
+fn trend_text(trend: Trend, finding: Finding) -> Text {
+  var text = "{factor_text(trend.average_factor)} at {Name.join(trend.stations, ", ")}"
+  if trend.own_factor is some(own_factor) {
+    (own, overall) = (factor_text(own_factor), finding.evidence.overall)
+    if own != factor_text(overall.after.per_unit() / overall.before.per_unit()) {
+      text += ", and {own} here in the same weeks"
+    }
   }
 
-  ", but {factor_text(trend.weekly_factor)} there week by week"
+  if finding.verdict is :fell_elsewhere_too(:week_by_week) {
+    text += ", but {factor_text(trend.weekly_factor)} there week by week"
+  }
+
+  text
 }
 
 fn indented_table(rows: [List<Text>]) -> Text {

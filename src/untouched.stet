@@ -1,45 +1,109 @@
-// What happened to a defect where nothing was done about it.
+// What happened to a defect where nothing was done about it. The measure's station is its "own",
+// and a factor is what a rate has been multiplied by since the baseline.
 import ./book { Book }
 import ./downstream { Rise }
 import ./measure { Measure }
 import ./name { Name }
-import ./rate { Change, reaches }
+import ./rate { Change, Rate, quarter_fall_factor, reaches }
 import ./station { Reading }
 import ./swing { Swing }
 import ./week { Week }
-import ./weekly { Comparison, Pair, rate_here, rate_there }
+import ./weekly { Comparison, Pair, Period }
 
 // With fewer defects than this, a trend would be mostly chance.
 const fewest_defects = 10.0
 
 pub data Trend {
   stations: List<Name>,
-  factor: F64,         // What their rate has been multiplied by since the baseline.
-  own_factor: F64?,    // The same for the measure's station, in just the weeks that they counted.
-  weekly_factor: F64,  // What `factor` comes to week by week, if that's lower, or else the same.
+  average_factor: F64,  // For those stations together.
+  weekly_factor: F64,   // What that comes to week by week, if it's lower, or else the same.
+  own_factor: F64?,     // For the own station, in just the weeks that they counted.
 }
 
-// Whether `factor` is a fall of a quarter, and in the same weeks the measure's station fell little
-// further.
-pub fn Trend.was_only_matched(self, factor: F64) -> Bool {
-  factor <= 0.75 and not (@own_factor is some(own) and own <= 0.75 * factor)
+// The two ways in which a fix has to beat the untouched stations.
+pub type Basis = on_average | week_by_week
+
+// The first way, if any, in which the trend leaves too little of the fall for the measure.
+pub fn Trend.explanation(self, fall: Change, swing: Swing?) -> Basis? {
+  if @explains(:on_average, fall, swing) { return :on_average }
+  if @explains(:week_by_week, fall, swing) { :week_by_week } else { none }
 }
 
-// Whether one of its factors leaves too little of the fall for the measure.
-pub fn Trend.explains(self, factor: F64, fall: Change, swing: Swing?) -> Bool {
-  not reaches(factor, 1.0) and (@was_only_matched(factor) or not fall.beats(factor, swing))
+fn Trend.explains(self, basis: Basis, fall: Change, swing: Swing?) -> Bool {
+  factor = match basis {
+    :on_average => @average_factor
+    :week_by_week => @weekly_factor
+  }
+
+  has_fallen = not reaches(factor, 1.0)
+  has_fallen and (lacks_lead(@own_factor, factor) or not fall.beats(factor, swing))
 }
 
-// If they all matched the measure's station in every week that they counted, they fell as far as it
-// did in those weeks, however little they made or whichever of them was counting.
-fn matched_factor(compared: [Comparison]) -> F64? {
-  if not compared.all(each => each.is_matched()) { return none }
-  before = rate_here(once_each(compared.flat_map(each => each.baseline)))
-  if before.defects == 0 { return none }
-  rate_here(once_each(compared.flat_map(each => each.since))).per_unit() / before.per_unit()
+// Whether the untouched stations fell by a quarter, and in the weeks that they counted, the own
+// station didn't fall a quarter below that.
+pub fn lacks_lead(own_factor: F64?, factor: F64) -> Bool {
+  factor <= quarter_fall_factor
+    and not (own_factor is some(own) and own <= quarter_fall_factor * factor)
 }
 
-fn once_each(pairs: [Pair]) -> List<Pair> { Map.of(pairs, pair => (pair.here.week, pair)).values() }
+// Each station is set against its own baseline, so that work that shifts from a clean station to a
+// dirty one isn't taken for a trend.
+pub fn Trend.beside(book: Book, measure: Measure, results: [Reading], moved_to: [Rise]) -> Trend? {
+  claim if result is some(trend) {
+    every name in trend.stations { not measure.left_out.has(name) }
+  }
+
+  compared = comparisons(book, measure, results, moved_to)
+  in_baseline = compared.sum(each => F64(each.baseline.other.defects))
+  if min(in_baseline, expected_defects(compared)) < fewest_defects { return none }
+
+  average_factor = compared.sum(each => F64(each.since.other.defects)) / expected_defects(compared)
+  Trend {
+    stations: compared.map(each => each.station),
+    average_factor,
+    weekly_factor: weekly_factor(compared, average_factor),
+    own_factor: own_factor(compared),
+  }
+}
+
+// One for each untouched station that has counts to compare, in line order.
+fn comparisons(
+  book: Book,
+  measure: Measure,
+  results: [Reading],
+  moved_to: [Rise],
+) -> List<Comparison> {
+  claim every each in result { not measure.left_out.has(each.station) }
+
+  own_baseline = Map.of(measure.baseline.own, reading => (reading.week, reading))
+  book.stations.filter_map(station => {
+    name = station.name
+    if measure.left_out.has(name) or moved_to.any(rise => rise.station == name) { return none }
+
+    frozen = try measure.baseline.others.get(name)
+    baseline = frozen.filter_map(other => Pair { own: try own_baseline.get(other.week), other })
+    since = while_untouched(book, measure, name, results)
+      .filter_map(own => Pair { own, other: try station.reading(measure.plan.defect, own.week) })
+    comparison = Comparison {
+      station: name,
+      baseline: Period.of(baseline),
+      since: Period.of(since),
+    }
+
+    if comparison.has_counts() { comparison } else { none }
+  })
+}
+
+// The results from before this station had a measure on the same defect. One that gets a measure
+// later still speaks for those weeks.
+fn while_untouched(book: Book, measure: Measure, station: Name, results: [Reading]) -> [Reading] {
+  first = measure.baseline.own.first() else return []
+  weeks = results.partition_point(reading => {
+    not was_touched(book, station, measure.plan.defect, first.week, reading.week)
+  })
+
+  results[..weeks]
+}
 
 // Whether a measure on this defect was in place at the station in any of these weeks.
 fn was_touched(book: Book, station: Name, defect: Name, first: Week, last: Week) -> Bool {
@@ -51,59 +115,34 @@ fn was_touched(book: Book, station: Name, defect: Name, first: Week, last: Week)
   })
 }
 
-// Each station is set against its own baseline, so that work that shifts from a clean station to a
-// dirty one isn't taken for a trend.
-pub fn Trend.beside(book: Book, measure: Measure, results: [Reading], moved_to: [Rise]) -> Trend? {
-  claim if result is some(trend) {
-    every name in trend.stations { not measure.left_out.has(name) }
-  }
+// Wherever the stations are added together, each is weighted by its share of this.
+fn expected_defects(compared: [Comparison]) -> F64 { compared.sum(each => each.expected_defects()) }
 
-  defect = measure.plan.defect
-  first = (try measure.baseline.own.first()).week
-  var stations = List<Name>(), frozen = 0.0, expected = 0.0, seen = 0.0
-  var own_before = 0.0, own_after = 0.0, seen_weekly = 0.0, compared = List<Comparison>()
-  own_baseline = Map.of(measure.baseline.own, reading => (reading.week, reading))
-  for station in book.stations {
-    baseline = measure.baseline.others.get(station.name) else continue
-    if measure.left_out.has(station.name) { continue }
-    if moved_to.any(rise => rise.station == station.name) { continue }
+fn own_factor(compared: [Comparison]) -> F64? {
+  before = compared.sum(each => each.expected_defects() * each.baseline.own.per_unit())
+  after = compared.sum(each => each.expected_defects() * each.since.own.per_unit())
+  if before > 0.0 { after / before } else { none }
+}
 
-    // A station that gets its own measure later still speaks for the weeks before that.
-    untouched = results.partition_point(reading => {
-      not was_touched(book, station.name, defect, first, reading.week)
-    })
-
-    pairs = Comparison {
-      baseline: baseline.filter_map(there => Pair {
-        here: try own_baseline.get(there.week),
-        there,
-      }),
-      since: results[..untouched].filter_map(here => Pair {
-        here,
-        there: try station.reading(defect, here.week),
-      }),
-    }
-
-    (before, after) = (rate_there(pairs.baseline), rate_there(pairs.since))
-    if before.defects == 0 or after.units == 0 { continue }
-
-    stations.push(station.name)
-    frozen += F64(before.defects)
-    weight = before.per_unit() * F64(after.units)
-    expected += weight
-    seen += F64(after.defects)
-    own_before += weight * rate_here(pairs.baseline).per_unit()
-    own_after += weight * rate_here(pairs.since).per_unit()
-    seen_weekly += weight * pairs.factor()
-    compared.push(pairs)
-  }
-
-  if min(frozen, expected) < fewest_defects { return none }
-  own_factor = if own_before > 0.0 { some(own_after / own_before) } else { none }
-  factor = seen / expected
-  lowest = min(seen_weekly / expected, matched_factor(compared) else factor)
+fn weekly_factor(compared: [Comparison], average_factor: F64) -> F64 {
+  reweighted = compared.sum(each => each.expected_defects() * each.weekly_factor())
+  lowest =
+    min(reweighted / expected_defects(compared), matched_factor(compared) else average_factor)
 
   // With even output they only differ by rounding, which mustn't break a tie.
-  weekly_factor = if reaches(lowest, factor) { factor } else { lowest }
-  Trend { stations, factor, own_factor, weekly_factor }
+  if reaches(lowest, average_factor) { average_factor } else { lowest }
+}
+
+// If they all matched the own station in every week that they counted, they fell as far as it did
+// in those weeks, however little they made or whichever of them was counting.
+fn matched_factor(compared: [Comparison]) -> F64? {
+  if not compared.all(each => each.is_matched_every_week()) { return none }
+  before = own_rate(compared.flat_map(each => each.baseline.pairs))
+  if before.defects == 0 { return none }
+  own_rate(compared.flat_map(each => each.since.pairs)).per_unit() / before.per_unit()
+}
+
+// A week counts once, however many stations it's paired with.
+fn own_rate(pairs: [Pair]) -> Rate {
+  Rate.over(Map.of(pairs, pair => (pair.own.week, pair.own)).values())
 }

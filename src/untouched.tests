@@ -49,7 +49,7 @@ test "no fix holds for matching the untouched stations every week, whatever each
   start(edit book, "jig", units: 1, baseline_weeks: earlier.size)
   has_enough_counts = Finding.of(book, book.measures[0]).evidence.trend is not none
   if has_enough_counts and verdict_alone(book) is :held {
-    expect verdict(book) == :fell_elsewhere_too
+    expect verdict(book) is :fell_elsewhere_too(_)
   }
 }
 
@@ -104,7 +104,7 @@ test "a fall that was matched every week doesn't hold because a busy station mis
   for station in ["press", "weld"] { history(edit book, station, 40, [40, 40, 10, 10, 10, 10]) }
   tally(edit book, "paint", 0, List.filled(7, 2000), units: 50_000)
   start(edit book, "jig")
-  expect verdict(book) == :fell_elsewhere_too
+  expect verdict(book) == :fell_elsewhere_too(:week_by_week)
 }
 
 type AnyBurrs = Int where 0 <= it <= 100
@@ -123,7 +123,7 @@ test "with even output, going week by week changes nothing" (
 
   start(edit book, "jig")
   trend = Finding.of(book, book.measures[0]).evidence.trend else return
-  expect trend.weekly_factor == trend.factor
+  expect trend.weekly_factor == trend.average_factor
 }
 
 test "rounding doesn't make a fall of a level station, which would hold back a fall of a quarter" {
@@ -138,7 +138,7 @@ test "rounding doesn't make a fall of a level station, which would hold back a f
 
 // This is a known fault. With 154 burrs in all, weld is exactly a quarter below their trend.
 test "rounding can hold back a fix that's exactly a quarter below the untouched stations" {
-  for (last_week, expected) in [(52, Verdict.fell_elsewhere_too), (51, :held)] {
+  for (last_week, expected) in [(52, Verdict.fell_elsewhere_too(:on_average)), (51, :held)] {
     var book = new_book()
     for (station, usual) in [("press", 18), ("weld", 48), ("paint", 54)] {
       history(edit book, station, usual, [])

@@ -1,56 +1,77 @@
-// Sets a measure's station beside an untouched one week by week, so that it doesn't matter which of
+// Sets a measure's own station beside one other, week by week, so that it doesn't matter which of
 // them was busier in the better weeks.
+import ./name { Name }
 import ./rate { Rate, reaches }
 import ./station { Reading }
 
-// A week that both counted, at the measure's station and at the untouched one.
-pub data Pair { here: Reading, there: Reading }
+// A week that both stations counted.
+pub data Pair { own: Reading, other: Reading }
 
-// Neither list is empty, and the untouched station had some defects in the baseline.
-pub data Comparison { baseline: List<Pair>, since: List<Pair> }
+// Those weeks of the baseline, or those since, and each station's rate over them.
+pub data Period { pairs: List<Pair>, own: Rate, other: Rate }
 
-pub fn rate_here(pairs: [Pair]) -> Rate { Rate.over(pairs.map(pair => pair.here)) }
-pub fn rate_there(pairs: [Pair]) -> Rate { Rate.over(pairs.map(pair => pair.there)) }
+pub fn Period.of(take pairs: List<Pair>) -> Period {
+  own = Rate.over(pairs.map(pair => pair.own))
+  other = Rate.over(pairs.map(pair => pair.other))
+  Period { pairs, own, other }
+}
 
-// What the untouched station's rate would have been multiplied by, had its output kept pace with
-// ours. Weighting the weeks by either one's output makes too much of a week in which the other made
+// `station` is the other one.
+pub data Comparison { station: Name, baseline: Period, since: Period }
+
+// Without both of these there's nothing to compare, so the other methods assume them.
+pub fn Comparison.has_counts(self) -> Bool {
+  @baseline.other.defects > 0 and @since.other.units > 0
+}
+
+// The defects that the other station would have had since, at its baseline rate.
+pub fn Comparison.expected_defects(self) -> F64 {
+  @baseline.other.per_unit() * F64(@since.other.units)
+}
+
+// What the other station's rate would have been multiplied by, had the two outputs kept pace.
+// Weighting the weeks by one station's output makes too much of a week in which its partner made
 // little, so this tries both, and takes the smaller fall.
-pub fn Comparison.factor(self) -> F64 {
+pub fn Comparison.weekly_factor(self) -> F64 {
   max(
-    by_our_output(@since) / by_our_output(@baseline),
-    by_their_output(@since) / by_their_output(@baseline),
+    @since.by_own_output() / @baseline.by_own_output(),
+    @since.by_other_output() / @baseline.by_other_output(),
   )
 }
 
-// Their weekly rates, averaged by our output. A week in which they'd expect less than one defect
-// says nothing by itself, so it gets their average.
-fn by_our_output(pairs: [Pair]) -> F64 {
-  average = rate_there(pairs).per_unit()
-  defects = pairs.sum(pair => {
-    is_telling = average * F64(pair.there.units) >= 1.0
-    F64(pair.here.units) * if is_telling { pair.there.per_unit() } else { average }
+// The other station's weekly rates, averaged by the own station's output. A week in which it would
+// expect less than one defect says nothing by itself, so it gets the average.
+fn Period.by_own_output(self) -> F64 {
+  average = @other.per_unit()
+  defects = @pairs.sum(pair => {
+    is_telling = average * F64(pair.other.units) >= 1.0
+    F64(pair.own.units) * if is_telling { pair.other.per_unit() } else { average }
   })
 
-  defects / F64(pairs.sum(pair => pair.here.units))
+  defects / F64(@own.units)
 }
 
-// Their average, corrected by as much as ours would be off if we'd had their output.
-fn by_their_output(pairs: [Pair]) -> F64 {
-  (ours, theirs) = (rate_here(pairs), rate_there(pairs))
-  if ours.defects == 0 { return theirs.per_unit() }
-  ours_reweighted =
-    pairs.sum(pair => F64(pair.there.units) * pair.here.per_unit()) / F64(theirs.units)
-  theirs.per_unit() * (ours.per_unit() / ours_reweighted)
+// The other station's average, corrected by as much as the own station's would be off with the
+// other's output.
+fn Period.by_other_output(self) -> F64 {
+  if @own.defects == 0 { return @other.per_unit() }
+  own_reweighted =
+    @pairs.sum(pair => F64(pair.other.units) * pair.own.per_unit()) / F64(@other.units)
+  @other.per_unit() * (@own.per_unit() / own_reweighted)
 }
 
-// Whether no week since was better here, next to them, than any week of the baseline.
-pub fn Comparison.is_matched(self) -> Bool {
-  worst_before =
-    @baseline.filter_map(pair => pair.ratio()).max() else panic("they had defects in the baseline")
-  @since.filter_map(pair => pair.ratio()).all(ratio => reaches(ratio, worst_before))
+// Whether no week since was better at the own station, next to the other, than any week of the
+// baseline.
+pub fn Comparison.is_matched_every_week(self) -> Bool {
+  worst_before = @baseline.ratios().max() else panic("the other had defects in the baseline")
+  @since.ratios().all(ratio => reaches(ratio, worst_before))
 }
 
-// Our rate over theirs, which is infinite if only we had defects, and none if neither did.
-fn Pair.ratio(self) -> F64? {
-  if @here.defects + @there.defects == 0 { none } else { @here.per_unit() / @there.per_unit() }
+// Each week's own rate over the other's. That's infinite if only the own station had defects, and a
+// week in which neither did is left out.
+fn Period.ratios(self) -> List<F64> {
+  @pairs.filter_map(pair => {
+    if pair.own.defects + pair.other.defects == 0 { return none }
+    pair.own.per_unit() / pair.other.per_unit()
+  })
 }
