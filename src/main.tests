@@ -13,17 +13,61 @@ fn output_of(command: Str) -> ignorable Text {
   outcome.stdout
 }
 
+// Enters the same units and counts for each of these weeks of 2024.
+fn tally_weeks(first: Int, last: Int, rest: Str) {
+  for week in first..=last { output_of("tally 2024-W{week} {rest}") }
+}
+
+fn saved_book() -> Book {
+  json.decode_saved<Book>(read_file("circle.json") else panic("there's no book"))
+}
+
 fn expect_refusal(command: Str, message: Str) {
   saved = read_file("circle.json")
   expect run_command(command) == CommandResult { exit_code: 1, stderr: "fixhold: {message}\n" }
   expect read_file("circle.json") == saved
 }
 
+// `adopt` has to be refused, since the measure is under this heading of the agenda.
+fn expect_not_ready(name: Str, heading: Str) {
+  expect_refusal("adopt {name}", "{name} can't be adopted. It's on the agenda under: {heading}")
+}
+
+fn in_empty_folder(scene: fn()) { scenarios.run(main, autostart: false, scene) }
+
+// `line` is what to give `init`.
+fn with_new_book(line: Str, scene: fn()) {
+  in_empty_folder(() => {
+    output_of("init {line}")
+    scene()
+  })
+}
+
+// The book has one tally, and week2.csv has two more that are yet to be entered.
 fn with_book(scene: fn()) {
-  scenarios.run(main, autostart: false, () => {
-    output_of("init press weld paint -d burr -d dent")
+  with_new_book("press weld paint -d burr -d dent", () => {
     output_of("tally 2020-W01 weld 1000 burr=40")
     write_file("week2.csv", "week,station,units,burr\n2020-W02,press,9,1\n2020-W02,weld,9,2\n")
+    scene()
+  })
+}
+
+// The same, with a measure that has no results yet.
+fn with_jig_started(scene: fn()) {
+  with_book(() => {
+    output_of("start 2020-W02 weld burr jig --units 10")
+    scene()
+  })
+}
+
+// Jig and training overlap at weld, and are offered together.
+fn with_two_ready_fixes(scene: fn()) {
+  with_book(() => {
+    for name in ["jig", "training"] {
+      output_of("start 2020-W02 weld burr {name} --units 1000 --weeks 1")
+    }
+
+    output_of("tally 2020-W03 weld 1000 burr=1")
     scene()
   })
 }
@@ -54,9 +98,8 @@ test "correcting a week doesn't invent a count for a defect that was added since
 
 test "correcting a week's dents keeps its burrs, so a useless measure isn't offered"
     with scenarios {
-  scenarios.run(main, autostart: false, () => {
-    output_of("init press -d burr -d dent")
-    for week in 1..=8 { output_of("tally 2024-W{week} press 1000 burr=40 dent=3") }
+  with_new_book("press -d burr -d dent", () => {
+    tally_weeks(1, 8, "press 1000 burr=40 dent=3")
     output_of("start 2024-W05 press burr poster --units 3000")
     expect output_of("tally 2024-W08 press 1000 dent=5 --correct") == "Entered 2024-W08 at press.\n"
     expect output_of("sheet").ends_with("2024-W07,press,1000,40,3\n2024-W08,press,1000,40,5\n")
@@ -198,10 +241,6 @@ test "a damaged sheet is entered or refused, with no panic" (position: u8, byte:
   _ = sheet.enter(edit book, input.utf8_lossy(), Week { index: 3000 }, false) catch _ {}
 }
 
-fn saved_book() -> Book {
-  json.decode_saved<Book>(read_file("circle.json") else panic("there's no book"))
-}
-
 test "a baseline is the latest working weeks before the start, whatever happens to them"
     with scenarios {
   with_book(() => {
@@ -276,8 +315,7 @@ test "a preview doesn't undo or half see a tally that's entered just then" with 
 }
 
 test "a measure that has results can be stopped, but not struck out" with scenarios {
-  with_book(() => {
-    output_of("start 2020-W02 weld burr jig --units 10")
+  with_jig_started(() => {
     output_of("start 2020-W02 weld dent slip --units 10")
     output_of("cancel slip")
     expect_refusal("stop 2020-W02 slip", "slip was canceled")
@@ -311,10 +349,7 @@ test "taking a measure's results out doesn't let it be struck out" with scenario
 test "stopping a measure doesn't hand the weeks that it shared to the other" with scenarios {
   with_two_ready_fixes(() => {
     output_of("stop 2020-W03 jig")
-    expect_refusal(
-      "adopt training",
-      "training can't be adopted. It's on the agenda under: Cannot be told apart from another change",
-    )
+    expect_not_ready("training", "Cannot be told apart from another change")
   })
 }
 
@@ -328,8 +363,7 @@ test "a fix that outlasted another isn't announced alone" with scenarios {
 }
 
 test "erasing a tally that never counted toward a measure leaves it free to cancel" with scenarios {
-  with_book(() => {
-    output_of("start 2020-W02 weld burr jig --units 10")
+  with_jig_started(() => {
     for (place, units) in [("2020-W02 weld", 9), ("2020-W03 press", 9), ("2020-W03 weld", 0)] {
       output_of("tally {place} {units}")
       output_of("erase {place}")
@@ -340,8 +374,7 @@ test "erasing a tally that never counted toward a measure leaves it free to canc
 }
 
 test "a book from before withdrawals were noted still keeps its measures" with scenarios {
-  with_book(() => {
-    output_of("start 2020-W02 weld burr jig --units 10")
+  with_jig_started(() => {
     output_of("tally 2020-W03 weld 9")
     older = json.encode(saved_book()).replace(`,"has_withdrawn_results":false`, "")
     expect not older.contains("withdrawn")
@@ -359,7 +392,7 @@ test "a fix is tried, adopted, and caught when it fades" with scenarios {
     output_of("start 2020-W02 weld burr jig --units 2000 --weeks 1")
     output_of("tally 2020-W02 weld 5000")
     output_of("tally 2020-W03 weld 1999 burr=9")
-    expect_refusal("adopt jig", "jig can't be adopted. It's on the agenda under: Not judged yet")
+    expect_not_ready("jig", "Not judged yet")
     output_of("tally 2020-W04 weld 1")
     expect output_of("agenda").contains("READY TO BECOME STANDARD\n* jig: burr at weld\n")
     expect output_of("adopt jig") == "Now standard: jig.\n"
@@ -371,14 +404,8 @@ test "a fix is tried, adopted, and caught when it fades" with scenarios {
   })
 }
 
-// Enters the same units and counts for each of these weeks of 2024.
-fn tally_weeks(first: Int, last: Int, rest: Str) {
-  for week in first..=last { output_of("tally 2024-W{week} {rest}") }
-}
-
 test "a fix whose defects turn up at a busier station is under the moves" with scenarios {
-  scenarios.run(main, autostart: false, () => {
-    output_of("init press paint -d burr -d dent")
+  with_new_book("press paint -d burr -d dent", () => {
     tally_weeks(1, 5, "press 1000 burr=40 dent=40")
     tally_weeks(1, 5, "paint 5000 burr=10 dent=0")
     output_of("start 2024-W05 press burr new-die --units 3000")
@@ -410,17 +437,13 @@ test "a fix whose defects turn up at a busier station is under the moves" with s
           Verdict    The defects fell here, but rose further down the line.
 
       """
-    expect_refusal(
-      "adopt new-die",
-      "new-die can't be adopted. It's on the agenda under: Defects that seem to have moved downstream",
-    )
+    expect_not_ready("new-die", "Defects that seem to have moved downstream")
   })
 }
 
 test "a move is seen while the fix's own station is idle, and isn't hidden by those weeks"
     with scenarios {
-  scenarios.run(main, autostart: false, () => {
-    output_of("init press weld -d burr -d dent")
+  with_new_book("press weld -d burr -d dent", () => {
     tally_weeks(1, 4, "press 1000 burr=40 dent=40")
     tally_weeks(5, 5, "press 1000 burr=25 dent=25")
     tally_weeks(6, 8, "press 1000 burr=10 dent=10")
@@ -459,16 +482,12 @@ test "a move is seen while the fix's own station is idle, and isn't hidden by th
           Verdict    The defects fell here, but rose further down the line.
 
       """
-    expect_refusal(
-      "adopt jig",
-      "jig can't be adopted. It's on the agenda under: Defects that seem to have moved downstream",
-    )
+    expect_not_ready("jig", "Defects that seem to have moved downstream")
   })
 }
 
 test "a move is still listed while a slower later station is a little high" with scenarios {
-  scenarios.run(main, autostart: false, () => {
-    output_of("init press weld -d burr")
+  with_new_book("press weld -d burr", () => {
     tally_weeks(1, 4, "press 3000 burr=120")
     tally_weeks(5, 5, "press 3000 burr=75")
     tally_weeks(6, 14, "press 3000 burr=30")
@@ -502,8 +521,7 @@ test "a move is still listed while a slower later station is a little high" with
 
 test "a standard that has faded is a relapse from its sixth week, and not its fifth"
     with scenarios {
-  scenarios.run(main, autostart: false, () => {
-    output_of("init press -d burr -d dent")
+  with_new_book("press -d burr -d dent", () => {
     tally_weeks(1, 5, "press 1000 burr=40 dent=40")
     output_of("start 2024-W05 press burr new-die --units 3000")
     output_of("start 2024-W06 press dent soft-jaws --units 3000")
@@ -546,8 +564,7 @@ test "a standard that has faded is a relapse from its sixth week, and not its fi
 
 test "a measure that only ends one bad week can't be told apart, but a real fix is ready"
     with scenarios {
-  scenarios.run(main, autostart: false, () => {
-    output_of("init press -d burr -d dent -d chip -d crack")
+  with_new_book("press -d burr -d dent -d chip -d crack", () => {
     for at, (usual, cracks) in [(20, 400), (20, 410), (20, 390), (100, 400), (30, 350)] {
       output_of(
         "tally 2024-W{at + 1} press 1000 burr={usual} dent={usual} chip={usual} crack={cracks}"
@@ -602,16 +619,12 @@ test "a measure that only ends one bad week can't be told apart, but a real fix 
           Verdict    The defects fell, but perhaps only because the baseline had one bad week.
 
       """
-    expect_refusal(
-      "adopt poster",
-      "poster can't be adopted. It's on the agenda under: Cannot be told apart from another change",
-    )
+    expect_not_ready("poster", "Cannot be told apart from another change")
   })
 }
 
 test "a fix is started, entered and shown, though other stations lack some counts" with scenarios {
-  scenarios.run(main, autostart: false, () => {
-    output_of("init press weld paint -d burr")
+  with_new_book("press weld paint -d burr", () => {
     for station in ["press", "weld"] { tally_weeks(1, 4, "{station} 1000 burr=40") }
     expect output_of("start 2024-W05 press burr jig --units 3000") == """
       Started jig. Its baseline is frozen at 160 burr in 4,000 units, over 4 weeks.
@@ -663,8 +676,7 @@ test "a fix is started, entered and shown, though other stations lack some count
 }
 
 test "the agenda says if untouched stations only account for a fall week by week" with scenarios {
-  scenarios.run(main, autostart: false, () => {
-    output_of("init press weld -d burr")
+  with_new_book("press weld -d burr", () => {
     tally_weeks(1, 5, "press 1000 burr=40")
     tally_weeks(6, 8, "press 250 burr=10")
     tally_weeks(9, 11, "press 2000 burr=16")
@@ -697,8 +709,7 @@ test "the agenda says if untouched stations only account for a fall week by week
 }
 
 test "the agenda names a harmful measure whose end may explain a fall" with scenarios {
-  scenarios.run(main, autostart: false, () => {
-    output_of("init press -d burr")
+  with_new_book("press -d burr", () => {
     tally_weeks(1, 4, "press 1000 burr=40")
     tally_weeks(5, 5, "press 1000 burr=60")
     tally_weeks(6, 9, "press 1000 burr=80")
@@ -738,8 +749,7 @@ test "the agenda names a harmful measure whose end may explain a fall" with scen
 
 test "a fix waits for a whole trial without a stopped measure, and then shares the credit"
     with scenarios {
-  scenarios.run(main, autostart: false, () => {
-    output_of("init press -d burr")
+  with_new_book("press -d burr", () => {
     tally_weeks(1, 5, "press 1000 burr=40")
     tally_weeks(6, 8, "press 1000 burr=10")
     for name in ["jig", "training"] { output_of("start 2024-W05 press burr {name} --units 3000") }
@@ -774,66 +784,46 @@ test "a fix waits for a whole trial without a stopped measure, and then shares t
   })
 }
 
-// Takes runs of weeks, as (first, last, tally). The measure begins at press in 2024-W05.
-fn with_uneven_line(name: Str, runs: [(Int, Int, Str)], scene: fn()) {
-  scenarios.run(main, autostart: false, () => {
-    output_of("init press weld -d burr")
-    for (first, last, rest) in runs { tally_weeks(first, last, rest) }
-    output_of("start 2024-W05 press burr {name} --units 3000")
-    scene()
-  })
-}
-
 fn expect_poster_matched() {
+  output_of("start 2024-W05 press burr poster --units 3000")
   expect output_of("show poster").contains("not clearly more than at untouched stations.\n")
-  expect_refusal(
-    "adopt poster",
-    "poster can't be adopted. It's on the agenda under: Cannot be told apart from another change",
-  )
+  expect_not_ready("poster", "Cannot be told apart from another change")
 }
 
 test "a fall of the whole plant isn't credited to a station that got busier with it"
     with scenarios {
-  with_uneven_line(
-    "poster",
-    [
-      (1, 5, "press 1000 burr=40"),
-      (6, 8, "press 250 burr=10"),
-      (9, 11, "press 2000 burr=20"),
-      (1, 8, "weld 1000 burr=40"),
-      (9, 11, "weld 1000 burr=10"),
-    ],
-    expect_poster_matched,
-  )
+  with_new_book("press weld -d burr", () => {
+    tally_weeks(1, 5, "press 1000 burr=40")
+    tally_weeks(6, 8, "press 250 burr=10")
+    tally_weeks(9, 11, "press 2000 burr=20")
+    tally_weeks(1, 8, "weld 1000 burr=40")
+    tally_weeks(9, 11, "weld 1000 burr=10")
+    expect_poster_matched()
+  })
 }
 
 test "a fall of the whole plant isn't credited to a station that was busiest in the baseline's worst weeks"
     with scenarios {
-  with_uneven_line(
-    "poster",
-    [
-      (1, 2, "press 4000 burr=160"),
-      (3, 4, "press 500 burr=5"),
-      (5, 8, "press 4000 burr=40"),
-      (1, 2, "weld 1000 burr=40"),
-      (3, 8, "weld 4000 burr=40"),
-    ],
-    expect_poster_matched,
-  )
+  with_new_book("press weld -d burr", () => {
+    tally_weeks(1, 2, "press 4000 burr=160")
+    tally_weeks(3, 4, "press 500 burr=5")
+    tally_weeks(5, 8, "press 4000 burr=40")
+    tally_weeks(1, 2, "weld 1000 burr=40")
+    tally_weeks(3, 8, "weld 4000 burr=40")
+    expect_poster_matched()
+  })
 }
 
 test "a fix beats a level station that made ten clean units in some weeks" with scenarios {
-  with_uneven_line(
-    "jig",
-    [
-      (1, 4, "press 1000 burr=40"),
-      (5, 5, "press 1000 burr=30"),
-      (6, 8, "press 1000 burr=20"),
-      (1, 6, "weld 1000 burr=40"),
-      (7, 8, "weld 10 burr=0"),
-    ],
-    () => { expect output_of("adopt jig") == "Now standard: jig.\n" },
-  )
+  with_new_book("press weld -d burr", () => {
+    tally_weeks(1, 4, "press 1000 burr=40")
+    tally_weeks(5, 5, "press 1000 burr=30")
+    tally_weeks(6, 8, "press 1000 burr=20")
+    tally_weeks(1, 6, "weld 1000 burr=40")
+    tally_weeks(7, 8, "weld 10 burr=0")
+    output_of("start 2024-W05 press burr jig --units 3000")
+    expect output_of("adopt jig") == "Now standard: jig.\n"
+  })
 }
 
 // Up to 2024-W29, press had as many of each defect, and paint had only dents.
@@ -877,8 +867,7 @@ fn with_swinging_line(scene: fn()) {
     rows += "2024-W{week},paint,1000,0,68,0,0,0\n"
   }
 
-  scenarios.run(main, autostart: false, () => {
-    output_of("init press paint -d burr -d dent -d chip -d crack -d scuff")
+  with_new_book("press paint -d burr -d dent -d chip -d crack -d scuff", () => {
     write_file("in.csv", rows)
     output_of("enter in.csv")
     older = json.encode(saved_book()).replace(`"measures":[]`, `"measures":[` + old_pad + "]")
@@ -971,17 +960,13 @@ test "the agenda allows for each new measure's frozen swing, and for none in an 
           Verdict    The defects fell, but not beyond the ordinary swing.
 
       """
-    expect_refusal(
-      "adopt guide",
-      "guide can't be adopted. It's on the agenda under: Possible relapses and moves",
-    )
+    expect_not_ready("guide", "Possible relapses and moves")
   })
 }
 
 // Jig began in 2024-W05 and poster in W06, and they're offered together.
 fn with_jig_and_poster(scene: fn()) {
-  scenarios.run(main, autostart: false, () => {
-    output_of("init press -d burr")
+  with_new_book("press -d burr", () => {
     tally_weeks(1, 6, "press 1000 burr=40")
     output_of("start 2024-W05 press burr jig --units 3000")
     output_of("start 2024-W06 press burr poster --units 3000")
@@ -1043,8 +1028,7 @@ fn with_echoing_line(scene: fn()) {
     for week in 6..=8 { rows += "2024-W{week},{station},1000,{later}\n" }
   }
 
-  scenarios.run(main, autostart: false, () => {
-    output_of("init press weld inspect pack -d burr -d dent")
+  with_new_book("press weld inspect pack -d burr -d dent", () => {
     write_file("in.csv", rows)
     output_of("enter in.csv")
     output_of("start 2024-W05 press burr jig --units 3000")
@@ -1186,10 +1170,7 @@ test "fixes that overlap each need their echoes left out, and still share the cr
   with_echoing_line(() => {
     output_of("start 2024-W05 press dent poster --units 3000")
     output_of("exclude guide inspect")
-    expect_refusal(
-      "adopt guide",
-      "guide can't be adopted. It's on the agenda under: Cannot be told apart from another change",
-    )
+    expect_not_ready("guide", "Cannot be told apart from another change")
     output_of("exclude poster inspect")
     expect output_of("adopt guide") == "Now standard: guide + poster.\n"
   })
@@ -1213,8 +1194,7 @@ const opening: List<Step> = [
 ]
 
 fn expect_like_model(steps: [Step]) {
-  scenarios.run(main, autostart: false, () => {
-    output_of("init press weld -d burr")
+  with_new_book("press weld -d burr", () => {
     var circle = Circle(), printed = ""
     for step in opening + steps {
       notice = if step is :stop(fix, week, _) { some(circle.stop_notice(fix, week)) } else { none }
@@ -1298,7 +1278,7 @@ test "a book is never replaced, even a damaged one" with scenarios {
 }
 
 test "with no book, a command says how to begin" with scenarios {
-  scenarios.run(main, autostart: false, () => {
+  in_empty_folder(() => {
     expect_refusal("defect chip", "there's no circle.json in this folder. Begin one with init")
   })
 }
@@ -1356,29 +1336,15 @@ test "a book with a hard link can be read, but not changed" with scenarios {
 }
 
 test "whatever fails, a new book is whole or absent" with scenarios {
-  scenarios.run(main, autostart: false, () => check_all_or_nothing("init weld -d burr"))
+  in_empty_folder(() => check_all_or_nothing("init weld -d burr"))
 }
 
 test "of two books begun at once, one is kept whole" with scenarios {
-  scenarios.run(main, autostart: false, () => check_concurrent("init weld", "init press"))
+  in_empty_folder(() => check_concurrent("init weld", "init press"))
 }
 
 test "a measure isn't canceled just as its first result comes in" with scenarios {
-  with_book(() => {
-    output_of("start 2020-W02 weld burr jig --units 10")
-    check_concurrent("cancel jig", "tally 2020-W03 weld 1000")
-  })
-}
-
-fn with_two_ready_fixes(scene: fn()) {
-  with_book(() => {
-    for name in ["jig", "training"] {
-      output_of("start 2020-W02 weld burr {name} --units 1000 --weeks 1")
-    }
-
-    output_of("tally 2020-W03 weld 1000 burr=1")
-    scene()
-  })
+  with_jig_started(() => { check_concurrent("cancel jig", "tally 2020-W03 weld 1000") })
 }
 
 test "a fix isn't adopted just as its evidence changes" with scenarios {
