@@ -40,3 +40,11 @@ test "cells are separated by commas, semicolons, tabs or bars" {
   _ = enter(edit book, text.replace(",", each(",", ";", "\t", "|")), today, false)
   expect of_book(book) == text
 }
+
+test "a damaged sheet is entered or refused, with no panic" (position: u8, byte: u8?) {
+  var input = copy "week,station,units,burr\n2020-W02,\"weld\",9,1\n2020-01-15,weld,0,n/a\n".bytes
+  at = Int(position) % input.size
+  if byte is some(damage) { input[at] = damage } else { input.truncate(at) }
+  var book = Book([Name { key: "weld" }], [Name { key: "burr" }])
+  _ = enter(edit book, input.utf8_lossy(), today, false) catch _ {}
+}
