@@ -1,5 +1,6 @@
 // A plain account of a circle's book, written from NOTES.md. It shares no code with the program,
-// and knows it only by its command lines and what it prints. main.tests runs the two side by side.
+// and knows it only by its command lines and what it prints. scenes/series.tests runs the two
+// side by side.
 
 pub type Place = press | weld
 pub type Fix = jig | die | oil
