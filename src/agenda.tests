@@ -57,16 +57,16 @@ fn without_swings(take measure: Measure) -> Measure {
   measure
 }
 
-type Burrs = Int where 0 <= it <= 130
-type Step = Int where 0 <= it <= 30
-data Stretch { burrs: Burrs, at_paint: Burrs, more_weeks: FewWeeks }
-type Stretches = List<Stretch> where it.size <= 3
+type PhaseBurrs = Int where 0 <= it <= 130
+type SwingStep = Int where 0 <= it <= 30
+data Phase { burrs: PhaseBurrs, at_paint: PhaseBurrs, more_weeks: FewWeeks }
+type Phases = List<Phase> where it.size <= 3
 
 // The same weeks are judged with their swings, and with none, as for a measure from an older book.
 test "once a fall is beyond the swing, swing hides no relapse or move" (
-  step: Step,
-  at_first: Stretch,
-  later: Stretches,
+  step: SwingStep,
+  at_first: Phase,
+  later: Phases,
 ) {
   var book = new_book()
   swinging_history(edit book, "weld", 100, 14, [])
@@ -75,10 +75,10 @@ test "once a fall is beyond the swing, swing hides no relapse or move" (
   jig = book.measures[0]
 
   var week = 5
-  for stretch in [Stretch { ..at_first, burrs: at_first.burrs / 4 }] + later {
-    tally(edit book, "weld", week, List.filled(1 + stretch.more_weeks, stretch.burrs))
-    tally(edit book, "paint", week, List.filled(1 + stretch.more_weeks, stretch.at_paint))
-    week += 1 + stretch.more_weeks
+  for phase in [Phase { ..at_first, burrs: at_first.burrs / 4 }] + later {
+    tally(edit book, "weld", week, List.filled(1 + phase.more_weeks, phase.burrs))
+    tally(edit book, "paint", week, List.filled(1 + phase.more_weeks, phase.at_paint))
+    week += 1 + phase.more_weeks
 
     (now, was) = (Finding.of(book, jig).evidence, Finding.of(book, without_swings(jig)))
     expect was.verdict is not :possibly_relapsed | :possibly_moved | :within_swing
@@ -128,12 +128,12 @@ test "a standard that slips too little for a clear rise stops holding, and then 
   }
 }
 
-type Baseline = Int where 8 <= it <= 80
+type BaselineBurrs = Int where 8 <= it <= 80
 type Share = Int where 0 <= it <= 100
 type Weeks = Int where 0 <= it <= 30
 
 test "a fix that was ready, and has been most of the way back for two trials, is a relapse" (
-  usual: Baseline,
+  usual: BaselineBurrs,
   percent_at_first: Share,
   above_the_least: Share,
   more_baseline_weeks: Weeks,

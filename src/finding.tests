@@ -1,13 +1,9 @@
 import random
 import ./helpers {
-  history, jig_book, jig_book_beside, named, new_book, start, stop, swinging, swinging_book,
-  swinging_book_beside, swinging_history, tally,
+  Place, WeekCount, first_finding, history, jig_book, jig_book_beside, named, new_book, start, stop,
+  swinging, swinging_book, swinging_book_beside, swinging_history, tally, verdict, weeks_of,
 }
 import ./station { Count }
-
-fn first_finding(book: Book) -> Finding { Finding.of(book, book.measures[0]) }
-fn verdict(book: Book) -> Verdict { first_finding(book).verdict }
-fn weeks_of(weeks: Size, burrs: Count) -> List<Count> { List.filled(weeks, burrs) }
 
 test "even a perfect fix waits for its last unit and its last week" {
   expect verdict(jig_book([])) == :too_early
@@ -112,18 +108,19 @@ test "later weeks are compared with the frozen baseline, and not with corrected 
 type Usual = Int where 40 <= it <= 200
 type Outbreak = Int where 0 <= it <= 2000
 type OtherWeeks = Int where 1 <= it <= 4  // Too few to measure a swing.
+type Position = Int where 0 <= it <= 40
 
 test "whatever one week of the baseline had, a measure only holds if it beats the usual rate" (
   usual: Usual,
   outbreak: Outbreak,
   others: OtherWeeks,
-  place: Run,
-  more_weeks: Run,
+  position: Position,
+  more_weeks: WeekCount,
   does_work: Bool,
 ) {
   var book = new_book()
   var baseline = weeks_of(others, usual)
-  baseline.insert(place % (others + 1), usual + outbreak)
+  baseline.insert(position % (others + 1), usual + outbreak)
   tally(edit book, "weld", 4 - baseline.size, baseline)
   tally(edit book, "weld", 5, weeks_of(3 + more_weeks, if does_work { usual / 4 } else { usual }))
   start(edit book, "jig", baseline_weeks: baseline.size)
@@ -184,9 +181,8 @@ test "a bad week is only the verdict if the fix would otherwise have held" {
   expect verdict(book) == :relapsed
 }
 
-type Place = press | weld | paint
-type EarlyWeek = Int where -2 <= it <= 4
-data Correction { place: Place, week: EarlyWeek, units: Count, burrs: Count }
+type WeekUpToStart = Int where -2 <= it <= 4
+data Correction { place: Place, week: WeekUpToStart, units: Count, burrs: Count }
 
 test "no station's tallies from up to the start have any say afterwards" (
   corrections: List<Correction>,
@@ -262,11 +258,11 @@ test "a fall that an untouched station matched isn't credited once that station 
 }
 
 type Tens = Int where 1 <= it <= 9
-data PlantWeek { tens: Tens, is_counted_at_press: Bool }
-type PlantWeeks = List<PlantWeek> where 3 <= it.size <= 12
+data MatchedWeek { tens: Tens, is_counted_at_press: Bool }
+type MatchedWeeks = List<MatchedWeek> where 3 <= it.size <= 12
 
 // Gives weld and press the same burrs, and returns those that press counted.
-fn tally_plant(edit book: Book, first: Int, weeks: [PlantWeek], extra: Count) -> List<Int> {
+fn tally_matched(edit book: Book, first: Int, weeks: [MatchedWeek], extra: Count) -> List<Int> {
   var at_press = List<Int>()
   for at, week in weeks {
     burrs = 10 * week.tens + extra
@@ -281,12 +277,12 @@ fn tally_plant(edit book: Book, first: Int, weeks: [PlantWeek], extra: Count) ->
 }
 
 test "matching an untouched station's fall is no success, whichever weeks that station counted" (
-  earlier: PlantWeeks,
-  later: PlantWeeks,
+  earlier: MatchedWeeks,
+  later: MatchedWeeks,
 ) {
   var book = new_book()
-  was = tally_plant(edit book, 4 - earlier.size, earlier, extra: 20)
-  now = tally_plant(edit book, 5, later, extra: 0)
+  was = tally_matched(edit book, 4 - earlier.size, earlier, extra: 20)
+  now = tally_matched(edit book, 5, later, extra: 0)
   start(edit book, "jig", baseline_weeks: earlier.size)
   if 4 * now.sum() * was.size < 3 * was.sum() * now.size { expect verdict(book) != :held }
 }
@@ -383,7 +379,7 @@ test "a rise is a move just if it's a quarter of the fall, in rate or in burrs a
   fall: Fall,
   weld: Later,
   paint: Later,
-  more_weeks: Run,
+  more_weeks: WeekCount,
 ) {
   var book = new_book()
   weeks = 3 + more_weeks
@@ -418,22 +414,21 @@ test "a move that began late isn't ended by the later station's silence" {
     == :moved_downstream
 }
 
-type Run = Int where 0 <= it <= 40
-type Handful = Int where 0 <= it <= 20
-type ThinWeeks = List<Handful?> where it.size <= 20
+type ThinUnits = Int where 0 <= it <= 20
+type ThinWeeks = List<ThinUnits?> where it.size <= 20
 
 test "weeks in which a later station counts next to nothing neither end a move nor revive one" (
-  good_weeks: Run,
-  more_bad_weeks: Run,
+  good_weeks: WeekCount,
+  more_bad_weeks: WeekCount,
   has_recovered: Bool,
   thin_weeks: ThinWeeks,
 ) {
   recovery = weeks_of(if has_recovered { 3 } else { 0 }, 5)
   at_paint = weeks_of(good_weeks, 5) + weeks_of(3 + more_bad_weeks, 35) + recovery
   var book = jig_book_beside(weeks_of(at_paint.size, 10), "paint", 5, at_paint)
-  for at, handful in thin_weeks {
+  for at, thin_week in thin_weeks {
     tally(edit book, "weld", 5 + at_paint.size + at, [10])
-    if handful is some(units) {
+    if thin_week is some(units) {
       tally(edit book, "paint", 5 + at_paint.size + at, [0], units)
     }
 
@@ -444,20 +439,21 @@ test "weeks in which a later station counts next to nothing neither end a move n
 // What weld did in a week.
 type Shift = worked | idle | no_tally
 type Shifts = List<Shift> where it.size <= 12
+type FirstWeek = Int where 5 <= it <= 45
 
 test "a later station's latest trial shows a move, whichever weeks the fix's own station worked" (
-  first_week: Run,
+  first_week: FirstWeek,
   shifts: Shifts,
-  good_weeks: Run,
-  more_bad_weeks: Run,
+  good_weeks: WeekCount,
+  more_bad_weeks: WeekCount,
   has_moved: Bool,
 ) {
   at_paint = weeks_of(good_weeks, 5) + weeks_of(3 + more_bad_weeks, if has_moved { 35 } else { 5 })
   var book = jig_book_beside([], "paint", 5, at_paint)
   for at, shift in shifts + [Shift.worked, :worked, :worked] {
     match shift {
-      :worked => tally(edit book, "weld", 5 + first_week + at, [10])
-      :idle => tally(edit book, "weld", 5 + first_week + at, [0], units: 0)
+      :worked => tally(edit book, "weld", first_week + at, [10])
+      :idle => tally(edit book, "weld", first_week + at, [0], units: 0)
       :no_tally => {}
     }
   }
@@ -492,15 +488,18 @@ test "a slight rise at a sample doesn't hide more burrs a week over the later st
 }
 
 type FewHundreds = Int where 1 <= it <= 30
+type PerHundred = Int where 0 <= it <= 12
+type SwingStep = Int where 0 <= it <= 12
+type Thousands = Int where 1 <= it <= 9
 
 // Three weeks at paint, and what weld did in them.
-data Spell { hundreds: FewHundreds, per_hundred: Arrivals, shift: Shift }
+data Spell { hundreds: FewHundreds, per_hundred: PerHundred, shift: Shift }
 type Spells = List<Spell> where 1 <= it.size <= 4
 
 test "more burrs at a later station never take its move off the agenda, or make it less sure" (
-  step: Arrivals,
+  step: SwingStep,
   spells: Spells,
-  trial_thousands: Tens,
+  trial_thousands: Thousands,
 ) {
   var book = new_book()
   tally(edit book, "weld", 0, weeks_of(5, 600) + [50], units: 5000)

@@ -1,5 +1,6 @@
-// Short ways to build a book. A week is given by its index, and week 0 is 1970-W01.
+// Short ways to build a book and judge it. A week is given by its index, and week 0 is 1970-W01.
 import ./book { Book }
+import ./finding { Finding, Verdict }
 import ./measure { Plan, Positive }
 import ./name { Name }
 import ./station { Count, Tally }
@@ -7,7 +8,19 @@ import ./week { Week }
 
 pub const today = Week { index: 3000 }
 
+// The stations of `new_book`, in line order.
+pub type Place = press | weld | paint
+
+// How many weeks something lasts, in a generated test.
+pub type WeekCount = Int where 0 <= it <= 40
+
 pub fn named(key: Str) -> Name { Name { key } }
+
+pub fn weeks_of(weeks: Size, burrs: Count) -> List<Count> { List.filled(weeks, burrs) }
+
+// These are about the book's first measure.
+pub fn first_finding(book: Book) -> Finding { Finding.of(book, book.measures[0]) }
+pub fn verdict(book: Book) -> Verdict { first_finding(book).verdict }
 
 pub fn new_book() -> Book {
   Book([named("press"), named("weld"), named("paint")], [named("burr"), named("dent")])

@@ -1,8 +1,6 @@
 // The helpers for scenes, which run the real main on a simulated machine. Most scenes are in
 // scenes/, by subject.
-import server/scenarios {
-  CommandResult, check_all_or_nothing, check_concurrent, read_file, run_command, write_file,
-}
+import server/scenarios { CommandResult, read_file, run_command, write_file }
 
 // Runs a command that has to succeed, and returns what it printed.
 pub fn output_of(command: Str) -> ignorable Text {

@@ -1,6 +1,6 @@
 import ./evidence { Evidence }
 import ./helpers {
-  history, jig_book, jig_book_beside, named, new_book, start, stop, swinging_history, tally,
+  Place, history, jig_book, jig_book_beside, named, new_book, start, stop, swinging_history, tally,
 }
 import ./station { Count }
 
@@ -197,7 +197,6 @@ test "a rate in parts per million isn't rounded away" {
   expect per_thousand(Rate { defects: 2, units: 1_000_000_000_000_000_000 }) == "0.0000000000000020"
 }
 
-type Place = press | weld | paint
 type EarlyWeek = Int where 0 <= it <= 9
 
 type Step =
@@ -236,9 +235,9 @@ test "the printed agenda never offers a fix early or alone" (steps: List<Step>) 
   }
 }
 
-type Burrs = Int where 0 <= it <= 60
+type HistoryBurrs = Int where 0 <= it <= 60
 type Fix = jig | poster | die
-data History { usual: Burrs, later: [Burrs; 4] }
+data History { usual: HistoryBurrs, later: [HistoryBurrs; 4] }
 data Choice { fix: Fix, place: Place, is_left_out: Bool }
 
 fn History.enter(self, edit book: Book, place: Place) {

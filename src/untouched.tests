@@ -1,8 +1,6 @@
-import ./finding { Finding, Verdict }
-import ./helpers { history, named, new_book, start, tally }
+import ./finding { Verdict }
+import ./helpers { first_finding, history, named, new_book, start, tally, verdict }
 import ./station { Count }
-
-fn verdict(book: Book) -> Verdict { Finding.of(book, book.measures[0]).verdict }
 
 // What it would be if the tallies of the untouched stations didn't count.
 fn verdict_alone(book: Book) -> Verdict {
@@ -47,7 +45,7 @@ test "no fix holds for matching the untouched stations every week, whatever each
   }
 
   start(edit book, "jig", units: 1, baseline_weeks: earlier.size)
-  has_enough_counts = Finding.of(book, book.measures[0]).evidence.trend is not none
+  has_enough_counts = first_finding(book).evidence.trend is not none
   if has_enough_counts and verdict_alone(book) is :held {
     expect verdict(book) is :fell_elsewhere_too(_)
   }
@@ -74,13 +72,13 @@ test "stations that are level never hold a fix back, whatever each made" (
 }
 
 type Handful = Int where 1 <= it <= 12
-type Burrs = Int where 10 <= it <= 22
+type BurrsAfterFix = Int where 10 <= it <= 22
 
 // Press has 40 burrs in 1,000 units, or none in a handful. It works fully once before and once
 // since.
 test "a fix beats a level station that made very little in some weeks" (
   handfuls: [Handful?; 8],
-  burrs: [Burrs; 3],
+  burrs: [BurrsAfterFix; 3],
 ) {
   var book = new_book()
   falling = burrs.sorted().reversed()
@@ -122,7 +120,7 @@ test "with even output, going week by week changes nothing" (
   }
 
   start(edit book, "jig")
-  trend = Finding.of(book, book.measures[0]).evidence.trend else return
+  trend = first_finding(book).evidence.trend else return
   expect trend.weekly_factor == trend.average_factor
 }
 
