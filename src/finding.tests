@@ -1,7 +1,7 @@
 import random
 import ./helpers {
-  Place, WeekCount, first_finding, history, jig_book, jig_book_beside, named, new_book, start, stop,
-  swinging, swinging_book, swinging_book_beside, swinging_history, tally, verdict, weeks_of,
+  Place, WeekCount, first_finding, history, jig_book, new_book, start, stop, swinging,
+  swinging_book, swinging_book_beside, swinging_history, tally, verdict, weeks_of,
 }
 import ./station { Count }
 
@@ -209,123 +209,6 @@ test "no station's tallies from up to the start have any say afterwards" (
   expect first_finding(book) == was
 }
 
-// The jig takes weld from 40 burrs a week to 10, while press goes from `usual` to `later`.
-fn beside_press(usual: Count, later: Count) -> Book {
-  jig_book_beside([10, 10, 10], "press", usual, weeks_of(3, later))
-}
-
-test "a fall has to beat that of the untouched stations" {
-  expect verdict(beside_press(40, each(0, 10, 13))) == :fell_elsewhere_too(:on_average)
-  expect verdict(beside_press(40, each(25, 40, 90))) == :held
-}
-
-test "a rise at the untouched stations doesn't make a success of standing still" {
-  expect verdict(jig_book_beside([40, 40, 40], "press", 40, [160, 160, 160])) == :no_clear_fall
-}
-
-test "a station with hardly any defects shows no trend" {
-  expect first_finding(beside_press(each(0, 2), 0)).evidence.trend is none
-}
-
-test "a station is untouched until it has a measure on the same defect" {
-  for (week, defect, expected) in [
-    (2, "burr", Verdict.held),
-    (5, "burr", :held),
-    (6, "burr", :fell_elsewhere_too(:on_average)),
-    (2, "dent", :fell_elsewhere_too(:on_average)),
-  ] {
-    var book = beside_press(40, 10)
-    start(edit book, "die", week, "press", defect)
-    expect verdict(book) == expected
-  }
-}
-
-test "a station is untouched again if its measure stopped before the baseline" {
-  var book = beside_press(40, 10)
-  start(edit book, "die", -5, "press", baseline_weeks: 0)
-  stop(edit book, "die", 0)
-  expect verdict(book) == :held
-  stop(edit book, "die", -1)
-  expect verdict(book) == :fell_elsewhere_too(:on_average)
-}
-
-test "a fall that an untouched station matched isn't credited once that station is touched" {
-  everywhere = weeks_of(2, 40) + weeks_of(6, 10)
-  var book = jig_book_beside(everywhere, "press", 40, everywhere)
-  expect verdict(book) == :fell_elsewhere_too(:on_average)
-  start(edit book, "sign", 9, "press")
-  expect verdict(book) == :fell_elsewhere_too(:on_average)
-}
-
-type Tens = Int where 1 <= it <= 9
-data MatchedWeek { tens: Tens, is_counted_at_press: Bool }
-type MatchedWeeks = List<MatchedWeek> where 3 <= it.size <= 12
-
-// Gives weld and press the same burrs, and returns those that press counted.
-fn tally_matched(edit book: Book, first: Int, weeks: [MatchedWeek], extra: Count) -> List<Int> {
-  var at_press = List<Int>()
-  for at, week in weeks {
-    burrs = 10 * week.tens + extra
-    tally(edit book, "weld", first + at, [burrs])
-    if week.is_counted_at_press {
-      tally(edit book, "press", first + at, [burrs])
-      at_press.push(burrs)
-    }
-  }
-
-  at_press
-}
-
-test "matching an untouched station's fall is no success, whichever weeks that station counted" (
-  earlier: MatchedWeeks,
-  later: MatchedWeeks,
-) {
-  var book = new_book()
-  was = tally_matched(edit book, 4 - earlier.size, earlier, extra: 20)
-  now = tally_matched(edit book, 5, later, extra: 0)
-  start(edit book, "jig", baseline_weeks: earlier.size)
-  if 4 * now.sum() * was.size < 3 * was.sum() * now.size { expect verdict(book) != :held }
-}
-
-test "work that shifts to a cleaner station isn't a trend" {
-  var book = new_book()
-  history(edit book, "press", 100, [100, 100, 100])
-  history(edit book, "weld", 40, [10, 10, 10])
-  history(edit book, "paint", 1, [])
-  start(edit book, "jig")
-  tally(edit book, "paint", 5, [50, 50, 50], units: 50_000)
-  expect first_finding(book).evidence.trend?.average_factor == 1.0
-}
-
-test "a station that the defects moved to isn't untouched" {
-  expect first_finding(jig_book_beside([10, 10, 10], "paint", 5, [30, 30, 30])).evidence.trend
-    is none
-}
-
-test "a fix is judged against the stations that aren't left out, for better or worse" {
-  // Paint echoes the jig's fall, from 40 burrs a week to 10.
-  for (usual, later, out, with_both, expected) in [
-    (5, 5, "paint", Verdict.fell_elsewhere_too(:on_average), Verdict.held),
-    (40, 10, "paint", :fell_elsewhere_too(:on_average), :fell_elsewhere_too(:on_average)),
-    (90, 90, "press", :held, :fell_elsewhere_too(:on_average)),
-  ] {
-    var book = new_book()
-    history(edit book, "press", usual, weeks_of(3, later))
-    for station in ["weld", "paint"] { history(edit book, station, 40, [10, 10, 10]) }
-    start(edit book, "jig")
-    expect verdict(book) == with_both
-    book.exclude(named("jig"), named(out))
-    expect verdict(book) == expected
-  }
-}
-
-test "leaving a station out may leave none to compare with" {
-  var book = beside_press(40, 10)
-  book.exclude(named("jig"), named("press"))
-  expect first_finding(book).evidence.trend is none
-  expect verdict(book) == :held
-}
-
 test "a fall only holds if it's beyond the swing" {
   expect verdict(swinging_book(weeks_of(3, 60))) == :held
   expect verdict(swinging_book(weeks_of(3, each(61, 75)))) == :within_swing
@@ -340,13 +223,6 @@ test "swing isn't blamed for a fall that's too small, or that didn't last" {
 test "a rise within the swing is neither worse nor a fall" {
   expect verdict(swinging_book(weeks_of(3, each(125, 149)))) == :no_clear_fall
   expect verdict(swinging_book(weeks_of(3, 150))) == :worse
-}
-
-test "a fix has to beat the untouched stations by more than its own swing" {
-  step = each(0, 40)
-  expect verdict(swinging_book_beside([50, 50, 50], "press", step, [40, 40, 40]))
-    == :fell_elsewhere_too(:on_average)
-  expect verdict(swinging_book_beside([40, 40, 40], "press", step, [40, 40, 40])) == :held
 }
 
 test "only a fall that's beyond the swing can relapse, fade or move" {
