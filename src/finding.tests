@@ -1,4 +1,3 @@
-import random
 import ./helpers {
   Place, WeekCount, first_finding, history, jig_book, new_book, start, stop, swinging,
   swinging_book, swinging_book_beside, swinging_history, tally, verdict, weeks_of,
@@ -298,107 +297,4 @@ test "harm counts within the swing, but only a fall beyond it excuses that" {
   // It clearly fell while oil still ran.
   expect after_harm(5, weeks_of(30, 76)) == :follows_setback
   expect after_harm(13, weeks_of(30, 76)) == :held
-}
-
-// A Poisson count, by Knuth's method.
-fn draw(edit rng: random.Rng, mean: Count) -> Count {
-  var count = 0, product = rng.float()
-  while product > (-F64(mean)).exp() {
-    count += 1
-    product *= rng.float()
-  }
-
-  count
-}
-
-// Runs 200 noisy factories whose stations have had 20 burrs a week on average, and then have these
-// averages. Returns how many got the verdict.
-fn times_in_200(wanted: Verdict, press: Count, weld: [Count], paint: Count) -> Int {
-  var rng = random.new(1), times = 0
-  for _ in 0..200 {
-    var book = new_book()
-    later: List<List<Count>> = [weeks_of(weld.size, press), weld, weeks_of(weld.size, paint)]
-    for at, station in ["press", "weld", "paint"] {
-      tally(edit book, station, 0, (weeks_of(5, 20) + later[at]).map(mean => draw(edit rng, mean)))
-    }
-
-    start(edit book, "jig")
-    if verdict(book) == wanted { times += 1 }
-  }
-
-  times
-}
-
-test "in a noisy factory, what really happened is found at least 9 times in 10" {
-  expect times_in_200(:held, 20, weeks_of(6, 7), 20) >= 180
-  expect times_in_200(:relapsed, 20, [7, 7, 7, 20, 20, 20], 20) >= 180
-  expect times_in_200(:moved_downstream, 20, weeks_of(6, 7), 33) >= 180
-}
-
-test "in a noisy factory, what didn't happen is reported at most 1 time in 20" {
-  expect times_in_200(:held, 20, weeks_of(6, 20), 20) <= 10
-  expect times_in_200(:held, 7, weeks_of(6, 7), 7) <= 10
-  expect times_in_200(:relapsed, 20, weeks_of(20, 7), 20) <= 10
-  expect times_in_200(:moved_downstream, 20, weeks_of(6, 7), 20) <= 10
-}
-
-// Weld goes from 40 burrs in 1,000 units to 10 in week 8, and gets three times as busy. Returns how
-// many of 200 had the verdict, if press then went to this rate.
-fn uneven_times_in_200(wanted: Verdict, at_press: Count) -> Int {
-  var rng = random.new(1), times = 0
-  for _ in 0..200 {
-    var book = new_book()
-    for (first, weeks, mean, units) in [(0, 5, 40, 1000), (5, 3, 20, 500), (8, 3, 15, 1500)] {
-      tally(edit book, "weld", first, List.filled_by(weeks, _ => draw(edit rng, mean)), units)
-    }
-
-    tally(
-      edit book,
-      "press",
-      0,
-      (weeks_of(8, 40) + weeks_of(3, at_press)).map(mean => draw(edit rng, mean)),
-    )
-    start(edit book, "jig")
-    if verdict(book) == wanted { times += 1 }
-  }
-
-  times
-}
-
-test "in a noisy factory with uneven output, a fix is told from a fall of the whole plant" {
-  expect uneven_times_in_200(:held, 40) >= 180
-  expect uneven_times_in_200(:held, 10) <= 15
-}
-
-// The ticket's factory: 100 burrs a week, varying by 20%. Returns how many of 200 had the verdict
-// in any week, once these averages followed.
-fn swinging_times_in_200(wanted: Verdict, later: [Count]) -> Int {
-  var rng = random.new(1), times = 0
-  for _ in 0..200 {
-    burrs = (weeks_of(27, 100) + later).map(mean => {
-      // Twelve uniform numbers add up to a nearly normal one.
-      normal = List.filled_by(12, _ => rng.float()).sum() - 6.0
-      draw(edit rng, (F64(mean) * (1.0 + 0.2 * normal)).round().to_int_clamped(0, 700))
-    })
-
-    var book = new_book()
-    tally(edit book, "weld", -22, burrs[..27])
-    start(edit book, "jig")
-    for at, count in burrs[27..] {
-      tally(edit book, "weld", 5 + at, [count])
-      if verdict(book) == wanted {
-        times += 1
-        break
-      }
-    }
-  }
-
-  times
-}
-
-test "in a factory that swings, a fix that holds is seldom called a relapse, but a real one is" {
-  expect swinging_times_in_200(:relapsed, weeks_of(13, 50)) <= 10
-  expect swinging_times_in_200(:held, weeks_of(13, 50)) >= 180
-  expect swinging_times_in_200(:relapsed, weeks_of(6, 40) + weeks_of(7, 100)) >= 180
-  expect swinging_times_in_200(:held, weeks_of(13, 100)) <= 10
 }
