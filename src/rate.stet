@@ -61,9 +61,6 @@ pub data Change { before: Rate, after: Rate }
 // How much higher the later rate is, in defects per unit.
 pub fn Change.rise(self) -> F64 { @after.per_unit() - @before.per_unit() }
 
-// The same in defects a week, at the average output of the `weeks` behind the later rate.
-pub fn Change.weekly_rise(self, weeks: Int) -> F64 { @rise() * (F64(@after.units) / F64(weeks)) }
-
 // Whether `amount` is at least `mark`, which isn't negative. Rounding can leave an exact tie a few
 // last digits short, and that still counts.
 pub fn reaches(amount: F64, mark: F64) -> Bool {
