@@ -1,9 +1,9 @@
 // The verdict on one measure, before any that overlap it are considered.
+import ./bad_week { only_ends_bad_week, rests_on_one_week }
 import ./book { Book }
 import ./evidence { Evidence }
 import ./measure { Measure, Plan, is_whole_trial }
-import ./rate { Change, Rate, rate_of, reaches }
-import ./station { Reading }
+import ./rate { Rate, reaches }
 import ./swing { Swing }
 import ./untouched { Basis, lacks_lead }
 import ./week { Week }
@@ -73,18 +73,6 @@ fn decide(measure: Measure, evidence: Evidence) -> Verdict {
   :held
 }
 
-// A circle is likeliest to start a measure just after a bad week, which may have ended by itself.
-// A baseline of one week has no others, and nothing is a clear rise over those.
-fn only_ends_bad_week(baseline: [Reading], since: Rate) -> Bool {
-  claim result == rests_on_one_week(baseline, since)
-
-  at = baseline.find_max_by(week => week.per_unit()) else return false
-  worst = Rate.over([baseline[at]])
-  others = Rate.over(baseline).minus(worst)
-  Change { before: others, after: worst }.is_clear_rise()
-    and not Change { before: others, after: since }.is_clear_fall()
-}
-
 pub spec fn has_required_units(book: Book, plan: Plan) -> Bool {
   any station in book.stations {
     station.name == plan.station and station.units_made_after(plan.started) >= plan.required_units
@@ -118,15 +106,6 @@ spec fn beats_any_trend(evidence: Evidence, swing: Swing?) -> Bool {
         and evidence.overall.beats(factor, swing)
         and not lacks_lead(trend.own_factor, factor))
   }
-}
-
-// The baseline's worst week is a clear rise over its others, and `since` is no clear fall from
-// them.
-spec fn rests_on_one_week(baseline: [Reading], since: Rate) -> Bool {
-  worst = baseline.find_max_by(week => F64(week.defects) / F64(week.units)) else return false
-  others = rate_of(baseline[..worst] + baseline[worst + 1..])
-  Change { before: others, after: rate_of([baseline[worst]]) }.is_clear_rise()
-    and not Change { before: others, after: since }.is_clear_fall()
 }
 
 pub spec fn Verdict.is_bad_news(self) -> Bool {
