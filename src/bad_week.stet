@@ -7,8 +7,8 @@ import ./station { Reading }
 pub fn only_ends_bad_week(baseline: [Reading], since: Rate) -> Bool {
   claim result == rests_on_one_week(baseline, since)
 
-  at = baseline.find_max_by(week => week.per_unit()) else return false
-  worst = Rate.over([baseline[at]])
+  at = baseline.find_max_by(week => Rate.of(week).per_unit()) else return false
+  worst = Rate.of(baseline[at])
   others = Rate.over(baseline).minus(worst)
   Change { before: others, after: worst }.is_clear_rise()
     and not Change { before: others, after: since }.is_clear_fall()

@@ -29,6 +29,8 @@ pub spec fn rate_of(readings: [Reading]) -> Rate {
   Rate { defects: min(defects_in(readings), max_total), units: min(units_in(readings), max_total) }
 }
 
+pub fn Rate.of(reading: Reading) -> Rate { Rate { defects: reading.defects, units: reading.units } }
+
 pub fn Rate.over(readings: [Reading]) -> Rate {
   claim result.defects == defects_in(readings) and result.units == units_in(readings)
   claim result == rate_of(readings)

@@ -66,7 +66,7 @@ pub fn of_adoption(book: Book, name: Name) -> Text {
 fn weekly_rows(book: Book, measure: Measure) -> List<List<Text>> {
   results = measure.plan.results(book.station(measure.plan.station))
   readings = measure.baseline.own + results.filter(reading => measure.lasts_until(reading.week))
-  rates = readings.map(reading => Rate.over([reading]))
+  rates = readings.map(reading => Rate.of(reading))
   highest = rates.max_by(rate => rate.per_unit()) else return [["No weeks."]]
 
   var rows = List<List<Text>>()

@@ -49,8 +49,6 @@ pub spec fn only_adds_tallies(was: [Station], now: [Station]) -> Bool {
 // One type of defect, at one station, in one week.
 pub data Reading { week: Week, units: Count, defects: Count } where units > 0
 
-pub fn Reading.per_unit(self) -> F64 { F64(@defects) / F64(@units) }
-
 // Whether this week's tally has some units, and a count of the defect.
 pub spec fn Station.counted(self, defect: Name, week: Week) -> Bool {
   @tallies.get(week) is some(tally) and tally.units > 0 and tally.defects.has(defect)

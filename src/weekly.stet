@@ -45,7 +45,7 @@ fn Period.by_own_output(self) -> F64 {
   average = @other.per_unit()
   defects = @pairs.sum(pair => {
     is_telling = average * F64(pair.other.units) >= 1.0
-    F64(pair.own.units) * if is_telling { pair.other.per_unit() } else { average }
+    F64(pair.own.units) * if is_telling { Rate.of(pair.other).per_unit() } else { average }
   })
 
   defects / F64(@own.units)
@@ -56,7 +56,7 @@ fn Period.by_own_output(self) -> F64 {
 fn Period.by_other_output(self) -> F64 {
   if @own.defects == 0 { return @other.per_unit() }
   own_reweighted =
-    @pairs.sum(pair => F64(pair.other.units) * pair.own.per_unit()) / F64(@other.units)
+    @pairs.sum(pair => F64(pair.other.units) * Rate.of(pair.own).per_unit()) / F64(@other.units)
   @other.per_unit() * (@own.per_unit() / own_reweighted)
 }
 
@@ -72,6 +72,6 @@ pub fn Comparison.is_matched_every_week(self) -> Bool {
 fn Period.ratios(self) -> List<F64> {
   @pairs.filter_map(pair => {
     if pair.own.defects + pair.other.defects == 0 { return none }
-    pair.own.per_unit() / pair.other.per_unit()
+    Rate.of(pair.own).per_unit() / Rate.of(pair.other).per_unit()
   })
 }
