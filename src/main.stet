@@ -65,28 +65,11 @@ fn start_measure(plan: Plan, baseline_weeks: Count, this_week: Week, is_preview:
   if is_preview {
     var draft = storage.load()
     draft.start(plan, baseline_weeks, this_week)
-    return "Would start {plan.name}. Its baseline would be {frozen_text(draft, plan)}"
+    return report.of_start(draft, plan.name, is_preview)
   }
 
   saved = storage.update((edit book) => book.start(plan, baseline_weeks, this_week))
-  "Started {plan.name}. Its baseline is {frozen_text(saved, plan)}"
-}
-
-fn frozen_text(book: Book, plan: Plan) -> Text {
-  measure = book.measures[book.find_measure(plan.name)]
-  frozen = measure.baseline.own
-  defects = frozen.sum(reading => reading.defects)
-  units = frozen.sum(reading => reading.units)
-  var output = "frozen at {defects.with_commas()} {plan.defect}"
-    + " in {units.with_commas()} units, over {frozen.size.with_noun("week", "weeks")}.\n"
-  output += report.of_outlook(measure)
-  for station, readings in measure.baseline.others {
-    if readings.is_empty() and not frozen.is_empty() {
-      output += "It won't be compared with {station}, which has no counts for those weeks.\n"
-    }
-  }
-
-  output
+  report.of_start(saved, plan.name, is_preview)
 }
 
 // Returns what to print.

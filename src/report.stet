@@ -38,18 +38,36 @@ pub fn of_measure(book: Book, name: Name) -> Text {
   text
 }
 
-// What a measure's trial could show, unless it has no baseline.
-pub fn of_outlook(measure: Measure) -> Text {
-  (frozen, units) = (measure.baseline, measure.plan.required_units)
-  if frozen.own.is_empty() { return "" }
+// What `start` prints: what it froze, and what the trial could show.
+pub fn of_start(book: Book, name: Name, is_preview: Bool) -> Text {
+  measure = book.measures[book.find_measure(name)]
+  (plan, frozen) = (measure.plan, measure.baseline)
+  rate = Rate.over(frozen.own)
+  counts = "{rate.defects.with_commas()} {plan.defect} in {rate.units.with_commas()} units"
+  weeks = frozen.own.size.with_noun("week", "weeks")
+  var text = if is_preview {
+    "Would start {plan.name}. Its baseline would be frozen at {counts}, over {weeks}.\n"
+  } else {
+    "Started {plan.name}. Its baseline is frozen at {counts}, over {weeks}.\n"
+  }
+
+  if frozen.own.is_empty() { return text }
 
   swing = if frozen.swing is some(measured) { swing_text(measured) } else { "unmeasured" }
-  fall = match Rate.over(frozen.own).least_clear_fall(units, frozen.swing) {
+  fall = match rate.least_clear_fall(plan.required_units, frozen.swing) {
     some(percent) => "a fall of {percent}% or more"
     none => "no fall"
   }
 
-  "Its swing is {swing}.\nIn {units.with_commas()} units, {fall} would be clear.\n"
+  text += "Its swing is {swing}.\n"
+  text += "In {plan.required_units.with_commas()} units, {fall} would be clear.\n"
+  for station, readings in frozen.others {
+    if readings.is_empty() {
+      text += "It won't be compared with {station}, which has no counts for those weeks.\n"
+    }
+  }
+
+  text
 }
 
 pub fn of_adoption(book: Book, name: Name) -> Text {

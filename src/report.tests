@@ -146,13 +146,18 @@ test "a swing is shown where it was measured, even before any results" {
 }
 
 test "a longer baseline shows smaller falls" {
-  for (weeks, percent) in [(4, 40), (26, 33)] {
+  for (weeks, counts, percent) in [(4, "400 burr in 4,000", 40), (26, "2,600 burr in 26,000", 33)] {
     var book = new_book()
     swinging_history(edit book, "weld", 100, 14, [])
     start(edit book, "jig", baseline_weeks: weeks)
-    expect of_outlook(book.measures[0])
-      == "Its swing is 2.5 times chance, over 26 weeks.\n"
-        + "In 3,000 units, a fall of {percent}% or more would be clear.\n"
+    expect of_start(book, named("jig"), false) == """
+      Started jig. Its baseline is frozen at {counts} units, over {weeks} weeks.
+      Its swing is 2.5 times chance, over 26 weeks.
+      In 3,000 units, a fall of {percent}% or more would be clear.
+      It won't be compared with press, which has no counts for those weeks.
+      It won't be compared with paint, which has no counts for those weeks.
+
+      """
   }
 }
 
