@@ -5,7 +5,6 @@ import json
 import ./book { Book }
 import ./refusal { Refusal }
 
-// A save replaces the file, so the book's other names would be left with the old one.
 pub data HasHardLink {}
 
 pub fn load() -> Book {
@@ -25,13 +24,17 @@ pub fn create(book: Book) {
 pub fn update<E>(change: fn(edit Book) fails E) -> ignorable Book {
   _lock = io.lock(home_folder())
   var book = load()
-  if file_details.metadata("circle.json", follow: true) is some(file) and file.links > 1 {
-    fail HasHardLink {}
-  }
-
+  refuse_hard_link()
   change(edit book)
   save(book)
   book
+}
+
+// A save replaces the file, so the book's other names would be left with the old one.
+fn refuse_hard_link() {
+  if file_details.metadata("circle.json", follow: true) is some(file) and file.links > 1 {
+    fail HasHardLink {}
+  }
 }
 
 // The folder that really holds the book. It's the same for every run, whatever links lead there.
@@ -43,7 +46,11 @@ fn home_folder() -> Path {
     fail Refusal.no_book
   }
 
-  here.resolve_inside(real.cut_last('/').0) catch _ { fail io.error("circle.json", :denied) }
+  // `real` is only text, and `resolve_inside` makes a path of it that stays within the working
+  // folder, which is all that package.stet lets us edit. Each of its errors means that the folder
+  // isn't known to be inside. Reading a book that's outside is denied, so this says the same.
+  folder = real.cut_last('/').0
+  here.resolve_inside(folder) catch _ { fail io.error("circle.json", :denied) }
 }
 
 fn save(book: Book) {
