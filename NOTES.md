@@ -4,7 +4,7 @@
 1. **What's frozen.** A measure's baseline counts and swings never change once it starts, even if a tally is corrected.
 2. **Success.** No fix is called a success before the required number of units has been made. None is offered as a standard if its defects didn't fall, or for only matching the untouched stations week by week.
 3. **Overlaps.** Two measures that overlap on the same station and defect are always reported together, and neither gets sole credit. No stop parts a measure from one that has had results, unless we say `--correct`.
-4. **Relapses and moves.** A fix whose defects have come back, by a rise or a fade, or seem to have moved downstream, even only possibly, is listed as such, and is never offered or adopted. That's listed even after the fix has become standard. Once the fall is beyond the swing, swing never takes a relapse or a move off the agenda. Nor do more defects at a later station, since the measure began, ever take its move off.
+4. **Relapses and moves.** A fix whose defects have come back, by a rise or a fade, or seem to have moved downstream, even only possibly, is listed as such, and is never offered or adopted. That's listed even after the fix has become standard. Once the fall is beyond the swing, swing never takes a relapse or a move off the agenda. Nor do more defects at a later station, since the measure began, ever take its move off. README.md's known faults say where the program falls short of this.
 5. **What we entered** is never lost, counted twice or half saved, and every change that's said to be made is in the book. Correcting one count never changes another, and a preview never changes the book.
 6. **Leaving a station out** never changes another measure's figures or verdict. Once it's put back, the figures and verdicts are as if it had never been left out.
 
@@ -15,9 +15,9 @@
 - Names ignore case. Stations and defects have to be declared, so that a misspelling can't pass for a week with no defects.
 - A count is from 0 to a trillion, which keeps every sum exact. A unit may have several defects, but a week with no units has none, and is left out of every comparison.
 - Entering the same tally again changes nothing. A different one needs `--correct`, which changes only the units and the defects that it names. The others keep their counts, or stay not counted. Correcting the units to zero is refused if any defect would remain.
-- In a week's first tally, or one without `--correct`, a defect that `tally` leaves out is zero, unless that week's earlier tally didn't count it.
+- In a repeated tally without `--correct`, a defect that's left out is taken as zero, unless the earlier tally didn't count it.
 - A sheet's cells are separated by whichever comes first of a comma, a semicolon, a tab and a bar.
-- In a sheet, a blank is zero, `n/a` is not counted, and a missing column leaves that defect as it was. One bad row, or two rows for a station's week, refuses the whole sheet.
+- A column that's missing from a sheet leaves that defect as it was. One bad row, or two rows for a station's week, refuses the whole sheet.
 
 ### Baselines and swing
 - A baseline uses fewer weeks if there aren't enough. With none, `start` needs `--baseline-weeks 0`. Such a measure is never judged, and those that overlap it aren't ready until a whole trial after it's stopped.
@@ -34,7 +34,6 @@
 - Untouched stations that all matched a fall in every week that they counted are taken to have fallen just as far in those weeks, whether their output was even, uneven or very small. A match is that no week since was better, next to theirs, than any week of the baseline.
 - The `Untouched` row gives the fall week by week too, but only if that's what holds the fix back.
 - `exclude` and `include` refuse, in this order, an unknown measure, an unknown station, a stopped or canceled measure, and the measure's own station. Repeating either prints the usual line and changes nothing.
-- `include` doesn't undo an adoption that was made while the station was out, since that was the meeting's decision.
 - The `Left out` row never comes without `Untouched`. It lists every station that's out, in line order, even one that wouldn't have been compared anyway.
 
 ### Relapses and moves
